@@ -1,0 +1,39 @@
+// The water network. Mains and valves each run between two junctions, and a supply feeds one. A
+// junction is only a name: assets are connected where they have an end with the same name.
+import json { Json }
+import server/store
+
+// The utility's own name for something, which is safe in a URL's path.
+type Label = Text where is_label(it), "must be 1 to 64 letters, digits, - or _"
+
+fn is_label(text: Str) -> Bool {
+  1 <= text.size <= 64
+    and text.bytes.all(byte => byte is 'a'..='z' | 'A'..='Z' | '0'..='9' | '-' | '_')
+}
+
+pub type AssetId = Label
+pub type Junction = Label
+
+pub type AssetKind = main | valve | supply
+pub AssetKind is Json
+
+pub data Asset { kind: AssetKind, ends: List<Junction> } where are_valid_ends(kind, ends)
+
+pub fn are_valid_ends(kind: AssetKind, ends: [Junction]) -> Bool {
+  match kind {
+    :main | :valve => ends.size == 2 and ends[0] != ends[1]
+    :supply => ends.size == 1
+  }
+}
+
+pub type Network { pub readonly assets: store.Table<AssetId, Asset> = store.Table() }
+pub Network is store.Tables
+
+pub fn Network.new() -> Network { Network {} }
+
+// Adds an asset, or moves its ends. Returns false if the id belongs to another kind of asset.
+pub fn Network.save(edit self, id: AssetId, take asset: Asset) -> Bool {
+  if @assets.get(id) is some(saved) and saved.kind != asset.kind { return false }
+  @assets.put(id, asset)
+  true
+}

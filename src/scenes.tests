@@ -1,0 +1,26 @@
+// Helpers for the scenes, which run the real server on a simulated network, disk and clock.
+import json
+import server/scenarios { Reply, TestClient, anonymous, as_user }
+import ./main
+
+pub fn with_server(scene: fn()) {
+  scenarios.run(main.main, settings: ["ADMIN_NAME=admin", "ADMIN_PASSWORD=admin password"], scene)
+}
+
+pub fn try_login(name: Str, password: Str) -> Reply {
+  anonymous().post("/login", json.object().put("name", name).put("password", password).finish())
+}
+
+pub fn log_in(name: Str) -> TestClient {
+  as_user(name).with_login(try_login(name, "{name} password"))
+}
+
+// Each asset is written as its id, its kind and its ends, as in "V1 valve A B".
+pub fn save_assets(client: TestClient, assets: [Str]) -> Reply {
+  objects = assets.map(asset => {
+    words = asset.words().list()
+    json.object().put("id", words[0]).put("kind", words[1]).put("ends", words[2..]).finish()
+  })
+
+  client.post("/assets", `{"assets":[` + objects.join(",") + "]}")
+}
