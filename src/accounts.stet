@@ -1,14 +1,24 @@
-// Logging in and out. Nobody can sign up, since the network's plans aren't public.
-import server/http { Anyone, NoLimit, Request, Response, SignedIn }
+// Logging in, and the accounts that an admin keeps. Nobody can sign up, since the network's plans
+// aren't public.
+import json { Json }
+import server/account
+import server/http { Anyone, Created, NoLimit, Reply, Request, Response, SignedIn, Staff }
 import server/members
 import server/verbs { Verbs }
+import ./roles { Role }
 import ./state { database }
 
 pub fn add_routes(edit router: http.Router<Text>) {
   router.write("POST /logout", log_out)
+  router.read("GET /members", list)
+  router.write("DELETE /members/:id", remove)
 
-  // Hashing a password needs a longer time limit.
-  router.with(members.slow, group => group.write("POST /login", log_in))
+  // These hash a password, so they get a longer time limit.
+  router.with(members.slow, group => {
+    group.write("POST /login", log_in)
+    group.write("PUT /password", change_password)
+    group.write("POST /members", add)
+  })
 }
 
 // server/members limits the rate of this itself.
@@ -18,4 +28,51 @@ fn log_in(_: Anyone<NoLimit>, request: Request) -> Response {
 
 fn log_out(caller: SignedIn<Text>, request: Request) -> Response {
   members.log_out(request, caller, database)
+}
+
+data PasswordChange is Json { old_password: account.Password, new_password: account.Password }
+
+// This ends the caller's sessions, and responds with a new token.
+fn change_password(caller: SignedIn<Text>, request: Request, change: PasswordChange) -> Response {
+  members.new_password(
+    request,
+    caller,
+    change.old_password,
+    change.new_password,
+    database,
+    (_, member) => http.json_of(200, view_of(member)),
+  )
+}
+
+data MemberView is Json { id: Text, name: Text, role: Role }
+
+fn view_of(member: members.Member) -> MemberView {
+  role = Role.all.first_where(role => role.level == member.role) else panic("an unknown role")
+  MemberView { id: member.id, name: member.name, role }
+}
+
+data MemberList is Json { members: List<MemberView> }
+
+fn list(_: Staff<Text>) -> MemberList {
+  MemberList { members: database.members().list().items.map(member => view_of(member)) }
+}
+
+// Admins come only from the server's settings, since one admin can't remove another.
+data NewMember is Json { name: Text, password: Text, role: Role }
+  where role != :admin, "the role must be crew or records"
+
+fn add(admin: Staff<Text>, request: Request, new: NewMember) -> Response {
+  password = members.hash_password(new.password, database)
+  database.write(request, admin, (_, tx) => {
+    id = members.add_account(edit tx, new.name, password, database).id
+    members.set_role(edit tx, id, new.role.level, members.as_staff(admin), database)
+    Created(MemberView { id, name: new.name, role: new.role }).respond()
+  })
+}
+
+fn remove(admin: Staff<Text>, request: Request, id: Str) -> Response {
+  database.write(request, admin, (_, tx) => {
+    members.remove_account(edit tx, id, members.as_staff(admin), database)
+    http.empty(204)
+  })
 }

@@ -15,6 +15,17 @@ pub fn log_in(name: Str) -> TestClient {
   as_user(name).with_login(try_login(name, "{name} password"))
 }
 
+pub fn add_member(admin: TestClient, name: Str, role: Str) -> Reply {
+  member = json.object().put("name", name).put("password", "{name} password").put("role", role)
+  admin.post("/members", member.finish())
+}
+
+// Adds a member in this role, and logs them in.
+pub fn hire(name: Str, role: Str) -> TestClient {
+  expect add_member(log_in("admin"), name, role).status() == 201
+  log_in(name)
+}
+
 // Each asset is written as its id, its kind and its ends, as in "V1 valve A B".
 pub fn save_assets(client: TestClient, assets: [Str]) -> Reply {
   objects = assets.map(asset => {
