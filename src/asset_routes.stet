@@ -1,14 +1,20 @@
-// The routes by which records staff keep the network up to date.
+// The routes that show the network and keep it up to date.
 import error
 import json { Json }
-import server/http { Request, Response }
+import server/http { Request, Response, SignedIn }
 import server/verbs { Verbs }
 import ./network { are_valid_ends, Asset, AssetId, AssetKind, Junction }
 import ./roles { RecordsStaff }
 import ./state { database }
+import ./views { asset_view, AssetView, PageRequest }
 
 pub fn add_routes(edit router: http.Router<Text>) {
   router.with(http.Options { max_body: 2 << 20 }, group => group.write("POST /assets", save))
+  router.read("GET /assets", list)
+  router.read("GET /assets/:id", show)
+  router.write("DELETE /assets/:id", remove)
+  router.write("PUT /assets/:id/stuck", mark_stuck)
+  router.write("DELETE /assets/:id/stuck", mark_repaired)
 }
 
 data NewAsset { id: AssetId, kind: AssetKind, ends: List<Junction> }
@@ -29,6 +35,48 @@ fn save(staff: RecordsStaff, request: Request, batch: Batch) -> Response {
       }
     }
 
+    http.empty(204)
+  })
+}
+
+data AssetPage is Json { assets: List<AssetView>, next: Text? }
+
+fn list(_: SignedIn<Text>, request: Request, wanted: PageRequest) -> AssetPage {
+  database.read(request, state => {
+    rows = state.network.assets.all()
+    page = rows.page(wanted.from, wanted.limit, (id, asset) => asset_view(state, id, asset))
+    AssetPage { assets: page.items, next: page.next }
+  })
+}
+
+fn show(_: SignedIn<Text>, request: Request, id: AssetId) -> AssetView {
+  database.read(request, state => asset_view(state, id, error.found(state.network.assets.get(id))))
+}
+
+fn remove(staff: RecordsStaff, request: Request, id: AssetId) -> Response {
+  database.write(request, staff.caller, (state, _) => {
+    _ = error.found(state.network.assets.get(id))
+    state.network.remove(id)
+    http.empty(204)
+  })
+}
+
+// Any crew may say that a valve is stuck, since that only makes a trace go further.
+fn mark_stuck(caller: SignedIn<Text>, request: Request, id: AssetId) -> Response {
+  database.write(request, caller, (state, tx) => {
+    _ = error.found(state.network.assets.get(id))
+    if not state.network.mark_stuck(id, tx.now) {
+      fail error.conflict("only a valve can be stuck", code: "not_a_valve")
+    }
+
+    http.empty(204)
+  })
+}
+
+fn mark_repaired(staff: RecordsStaff, request: Request, id: AssetId) -> Response {
+  database.write(request, staff.caller, (state, _) => {
+    _ = error.found(state.network.assets.get(id))
+    state.network.mark_repaired(id)
     http.empty(204)
   })
 }

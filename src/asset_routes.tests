@@ -1,5 +1,5 @@
-import server/scenarios { anonymous, kill, start }
-import ./scenes { log_in, save_assets, with_server }
+import server/scenarios { anonymous, kill, start, wait }
+import ./scenes { hire, log_in, save_assets, with_server }
 
 test "an asset outlasts a kill, and keeps its kind" with scenarios {
   with_server(() => {
@@ -9,6 +9,7 @@ test "an asset outlasts a kill, and keeps its kind" with scenarios {
     start([])
     refused = save_assets(admin, ["M1 main A D", "V1 main B C"])
     expect refused.status() == 409 and refused.text_at("field") == "assets[1].kind"
+    expect admin.get("/assets/M1").json_at("ends") == `["A","B"]`  // None of the batch was saved.
   })
 }
 
@@ -23,5 +24,39 @@ test "a batch with a malformed or repeated asset is refused" with scenarios {
     }
 
     expect save_assets(anonymous(), ["M1 main A B"]).status() == 401
+  })
+}
+
+test "assets are listed in pages, until they're removed" with scenarios {
+  with_server(() => {
+    admin = log_in("admin")
+    _ = save_assets(admin, ["M2 main B C", "M1 main A B", "M3 main C D", "M4 main D E"])
+    expect admin.delete("/assets/M3").status() == 204
+    expect admin.delete("/assets/M3").status() == 404 and admin.get("/assets/M3").status() == 404
+
+    first = admin.get("/assets?limit=2")
+    expect first.text_at("assets.0.id") == "M1" and first.text_at("assets.1.id") == "M2"
+    rest = admin.get("/assets?from={first.text_at("next")}")
+    expect rest.body == `{"assets":[{"id":"M4","kind":"main","ends":["D","E"]}]}`
+  })
+}
+
+test "a valve stays stuck through a new import, until records staff clear it" with scenarios {
+  with_server(() => {
+    (rita, carl) = (hire("rita", "records"), hire("carl", "crew"))
+    _ = save_assets(rita, ["M1 main A B", "V1 valve B C"])
+    expect carl.put("/assets/M1/stuck", "").status() == 409
+    expect carl.put("/assets/V9/stuck", "").status() == 404
+    expect carl.put("/assets/V1/stuck", "").status() == 204
+    since = carl.get("/assets/V1").text_at("stuck_since")
+
+    wait(1h)
+    expect carl.put("/assets/V1/stuck", "").status() == 204
+    expect save_assets(rita, ["V1 valve B D"]).status() == 204
+    expect carl.delete("/assets/V1/stuck").status() == 403
+    expect carl.get("/assets/V1").text_at("stuck_since") == since
+
+    expect rita.delete("/assets/V1/stuck").status() == 204
+    expect not carl.get("/assets/V1").contains("stuck_since")
   })
 }

@@ -26,7 +26,13 @@ pub fn are_valid_ends(kind: AssetKind, ends: [Junction]) -> Bool {
   }
 }
 
-pub type Network { pub readonly assets: store.Table<AssetId, Asset> = store.Table() }
+// `stuck_since` has when each stuck valve was first reported. It's apart from `assets`, so that
+// importing the network again can't erase what a crew found.
+pub type Network {
+  pub readonly assets: store.Table<AssetId, Asset> = store.Table(),
+  pub readonly stuck_since: store.Table<AssetId, Moment> = store.Table(),
+}
+
 pub Network is store.Tables
 
 pub fn Network.new() -> Network { Network {} }
@@ -37,3 +43,17 @@ pub fn Network.save(edit self, id: AssetId, take asset: Asset) -> Bool {
   @assets.put(id, asset)
   true
 }
+
+pub fn Network.remove(edit self, id: AssetId) {
+  @assets.remove(id)
+  @stuck_since.remove(id)
+}
+
+// Returns false if there's no such valve.
+pub fn Network.mark_stuck(edit self, id: AssetId, now: Moment) -> Bool {
+  if @assets.get(id)?.kind != :valve { return false }
+  if not @stuck_since.has(id) { @stuck_since.insert(id, now) }
+  true
+}
+
+pub fn Network.mark_repaired(edit self, id: AssetId) { @stuck_since.remove(id) }

@@ -18,5 +18,9 @@ pub State is saved_state.Stored {
 
     assets_by_staff = network.assets.all_changes(before.network.assets, (_, _, _) => keeps_records)
     tx.guard_rule("only records staff change the network", assets_by_staff)
+
+    cleared_by_staff =
+      network.stuck_since.all_old_rows(before.network.stuck_since, _ => keeps_records)
+    tx.guard_rule("only records staff say that a stuck valve works again", cleared_by_staff)
   }
 }

@@ -2,9 +2,19 @@
 // would notice if a rule were weakened or removed.
 import ./network { Asset }
 
-// Returns whether the rules let someone in this role make the edit.
+// Has a main M1, a working valve V1 and a stuck valve V2.
+fn sample() -> State {
+  var state = State {}
+  _ = state.network.save("M1", Asset { kind: :main, ends: ["A", "B"] })
+  _ = state.network.save("V1", Asset { kind: :valve, ends: ["A", "C"] })
+  _ = state.network.save("V2", Asset { kind: :valve, ends: ["B", "D"] })
+  _ = state.network.mark_stuck("V2", Moment.epoch())
+  state
+}
+
+// Returns whether the rules let someone in this role make the edit to the sample.
 fn is_allowed(role: Role, make_edit: fn(edit State)) -> Bool {
-  before = State {}
+  before = sample()
   var after = copy before, tx = saved_state.fake_tx("ann", Moment.epoch(), role: role.level)
   make_edit(edit after)
   saved_state.run_rules(before, after, edit tx)
@@ -15,4 +25,10 @@ test "only records staff change the network" {
   role = each(Role.all)
   pipe = Asset { kind: :main, ends: ["A", "B"] }
   expect is_allowed(role, state => { _ = state.network.save("M2", pipe) }) == (role != :crew)
+}
+
+test "anyone may mark a valve as stuck, and only records staff as repaired" {
+  role = each(Role.all)
+  expect is_allowed(role, state => { _ = state.network.mark_stuck("V1", Moment.epoch()) })
+  expect is_allowed(role, state => state.network.mark_repaired("V2")) == (role != :crew)
 }
