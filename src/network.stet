@@ -4,7 +4,7 @@ import json { Json }
 import server/store
 
 // The utility's own name for something, which is safe in a URL's path.
-type Label = Text where is_label(it), "must be 1 to 64 letters, digits, - or _"
+pub type Label = Text where is_label(it), "must be 1 to 64 letters, digits, - or _"
 
 fn is_label(text: Str) -> Bool {
   1 <= text.size <= 64
@@ -26,16 +26,35 @@ pub fn are_valid_ends(kind: AssetKind, ends: [Junction]) -> Bool {
   }
 }
 
+pub data AssetIndexes { end: store.Index<Junction> }
+
+pub AssetIndexes is store.Indexes<AssetId, Asset> {
+  fn add_keys(edit self, _id: AssetId, asset: Asset) {
+    @end.add(asset.ends[0])
+    if asset.ends.size == 2 { @end.add(asset.ends[1]) }
+  }
+}
+
 // `stuck_since` has when each stuck valve was first reported. It's apart from `assets`, so that
 // importing the network again can't erase what a crew found.
 pub type Network {
-  pub readonly assets: store.Table<AssetId, Asset> = store.Table(),
+  pub readonly assets: store.Table<AssetId, Asset, store.InMemory, AssetIndexes> = store.Table(),
   pub readonly stuck_since: store.Table<AssetId, Moment> = store.Table(),
 }
 
 pub Network is store.Tables
 
 pub fn Network.new() -> Network { Network {} }
+
+// Returns the assets that have an end at this junction.
+pub fn Network.assets_at(self, junction: Junction) -> List<(AssetId, Asset)> {
+  claim every (id, asset) in result { @assets.row(id) == some(asset) and asset.ends.has(junction) }
+  claim every id: AssetId {
+    if @assets.row(id) is some(asset) and asset.ends.has(junction) { result.has((id, asset)) }
+  }
+
+  @assets.all_with_key(it => it.end, junction).to_list()
+}
 
 // Adds an asset, or moves its ends. Returns false if the id belongs to another kind of asset.
 pub fn Network.save(edit self, id: AssetId, take asset: Asset) -> Bool {

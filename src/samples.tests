@@ -1,0 +1,72 @@
+// Networks for tests, and a slow model of the trace that shares no code with the real one.
+import ./network { Asset, AssetId, AssetKind, Label, Network }
+
+// Each asset is written as its id, its kind and its ends, as in "V1 valve A B". The kind may also
+// be "stuck", for a valve that is.
+pub fn network_of(assets: [Str]) -> Network {
+  var built = Network()
+  for line in assets {
+    words = line.words().list()
+    id = label(words[0])
+    kind = if words[1] == "stuck" {
+      AssetKind.valve
+    } else {
+      AssetKind.from_name(words[1]) else panic("no such kind")
+    }
+
+    expect built.save(id, Asset { kind, ends: words[2..].map(word => label(word)) })
+    if words[1] == "stuck" { expect built.mark_stuck(id, Moment.epoch()) }
+  }
+
+  built
+}
+
+pub fn label(text: Str) -> Label { Label.of(text) else panic("not a label") }
+
+// There are few places, so that generated networks have loops and parallel valves.
+pub type Place = a | b | c | d | e | f | g
+pub type Part = main | valve | stuck
+pub data Piece { part: Part, from: Place, to: Place }
+
+pub fn Piece.is_supply(self) -> Bool { @from == @to }
+
+// The piece at position n is the asset "An".
+pub fn network_from(pieces: [Piece]) -> Network {
+  var lines = List<Text>()
+  for at, piece in pieces {
+    lines.push(
+      if piece.is_supply() {
+        "A{at} supply {piece.from.name}"
+      } else {
+        "A{at} {piece.part.name} {piece.from.name} {piece.to.name}"
+      }
+    )
+  }
+
+  network_of(lines.map(line => line[..]))
+}
+
+pub data ModelZone { inside: Set<Text>, boundary: Set<Text> }
+
+// Floods the network from the piece at `broken`, with every working valve closed but `failed`.
+pub fn flood(pieces: [Piece], broken: Int, failed: Str = "") -> ModelZone {
+  var wet = Set.of([pieces[broken].from, pieces[broken].to])
+  for _ in Place.all {
+    for at, piece in pieces {
+      is_closed = piece.part == :valve and "A{at}" != failed
+      if not is_closed and (wet.has(piece.from) or wet.has(piece.to)) {
+        wet.extend([piece.from, piece.to])
+      }
+    }
+  }
+
+  var zone = ModelZone { inside: Set(), boundary: Set() }
+  for at, piece in pieces {
+    if wet.has(piece.from) and wet.has(piece.to) { zone.inside.add("A{at}") }
+    if wet.has(piece.from) != wet.has(piece.to) { zone.boundary.add("A{at}") }
+  }
+
+  zone
+}
+
+pub fn id_set(ids: [AssetId]) -> Set<Text> { Set.of(ids.map(id => "{id}")) }

@@ -1,0 +1,126 @@
+// Tracing outward through the network, to the valves that would shut off a part of it.
+import ./network { Asset, AssetId, Junction, Network }
+
+// A part of the network that no working valve divides. `inside` has the assets whose ends are all
+// among `junctions`, which includes the stuck valves that the trace went past. `boundary` has the
+// valves that lead out. All three are in order of the number of steps from where the trace began.
+pub data Zone { junctions: Set<Junction>, inside: List<AssetId>, boundary: List<AssetId> }
+
+pub spec fn is_working_valve(network: Network, id: AssetId) -> Bool {
+  network.assets.row(id)?.kind == :valve and network.stuck_since.row(id) is none
+}
+
+// Whether every asset that reaches into the zone is either wholly in it, or is one of the valves
+// to close.
+pub spec fn is_sealed(network: Network, zone: Zone) -> Bool {
+  every id: AssetId {
+    if network.assets.row(id) is some(asset) and asset.ends.any(end => zone.junctions.has(end)) {
+      if asset.ends.all(end => zone.junctions.has(end)) {
+        zone.inside.has(id)
+      } else {
+        zone.boundary.has(id)
+      }
+    }
+  }
+}
+
+// Whether each junction is a start, or has an open way to it from an earlier one.
+pub spec fn is_connected(network: Network, starts: [Junction], junctions: [Junction]) -> Bool {
+  every at, junction in junctions {
+    starts.has(junction)
+      or any earlier in 0..at { is_open_between(network, junctions[earlier], junction) }
+  }
+}
+
+// Returns the zone that water at these junctions can reach once every working valve is closed.
+pub fn zone_around(network: Network, starts: [Junction]) -> Zone {
+  claim every start in starts { result.junctions.has(start) }
+  claim is_connected(network, starts, result.junctions.keys())
+  claim is_sealed(network, result)
+  claim every id in result.boundary { is_working_valve(network, id) }
+
+  junctions = reach(network, starts)
+  var inside = List<AssetId>(), boundary = List<AssetId>()
+  for id, asset in assets_touching(network, junctions.keys()) {
+    if asset.ends.all(end => junctions.has(end)) { inside.push(id) } else { boundary.push(id) }
+  }
+
+  Zone { junctions, inside, boundary }
+}
+
+// Whether an asset that can't be closed has an end at each of these junctions.
+spec fn is_open_between(network: Network, from: Junction, to: Junction) -> Bool {
+  any id: AssetId {
+    network.assets.row(id) is some(asset)
+      and not is_working_valve(network, id)
+      and asset.ends.has(from)
+      and asset.ends.has(to)
+  }
+}
+
+// This isn't `graph.reachable`, whose claims say nothing when the successors come from a table.
+fn reach(network: Network, starts: [Junction]) -> Set<Junction> {
+  claim every start in starts { result.has(start) }
+  claim is_connected(network, starts, result.keys())
+  claim every from in result {
+    every to: Junction {
+      if is_open_between(network, from, to) { result.has(to) }
+    }
+  }
+
+  var reached = Set<Junction>(), queue = copy starts, next = 0
+  while next < queue.size {
+    invariant every start in starts { queue.has(start) }
+    invariant every at in 0..next { reached.has(queue[at]) }
+    invariant is_connected(network, starts, reached.keys())
+    invariant every to in queue {
+      starts.has(to) or any from in reached.keys() { is_open_between(network, from, to) }
+    }
+
+    invariant every from in reached {
+      every to: Junction {
+        if is_open_between(network, from, to) { queue.has(to) }
+      }
+    }
+
+    junction = queue[next]
+    next += 1
+    if not reached.has(junction) {
+      reached.add(junction)
+      queue.append(open_neighbors(network, junction))
+    }
+  }
+
+  reached
+}
+
+fn open_neighbors(network: Network, from: Junction) -> List<Junction> {
+  claim every to: Junction { result.has(to) == is_open_between(network, from, to) }
+
+  network.assets_at(from)
+    .filter(((id, asset)) => not can_close(network, id, asset))
+    .flat_map(((_, asset)) => asset.ends)
+}
+
+fn assets_touching(network: Network, junctions: [Junction]) -> Map<AssetId, Asset> {
+  claim every id, asset in result {
+    network.assets.row(id) == some(asset) and asset.ends.any(end => junctions.has(end))
+  }
+
+  claim every id: AssetId {
+    if network.assets.row(id) is some(asset) and asset.ends.any(end => junctions.has(end)) {
+      result.has(id)
+    }
+  }
+
+  var found = Map<AssetId, Asset>()
+  for junction in junctions {
+    for (id, asset) in network.assets_at(junction) { found[id] = asset }
+  }
+
+  found
+}
+
+fn can_close(network: Network, id: AssetId, asset: Asset) -> Bool {
+  asset.kind == :valve and not network.stuck_since.has(id)
+}
