@@ -57,6 +57,7 @@ fn remove(staff: RecordsStaff, request: Request, id: AssetId) -> Response {
   database.write(request, staff.caller, (state, _) => {
     _ = error.found(state.network.assets.get(id))
     state.network.remove(id)
+    state.archive.unlink_asset(id)
     http.empty(204)
   })
 }

@@ -35,3 +35,8 @@ pub fn save_assets(client: TestClient, assets: [Str]) -> Reply {
 
   client.post("/assets", `{"assets":[` + objects.join(",") + "]}")
 }
+
+pub fn send_file(client: TestClient, name: Str, kind: Str, assets: [Str], contents: [u8]) -> Reply {
+  links = assets.map(asset => "&asset={asset}").join("")
+  client.call_with_bytes("POST", "/files?name={name}&kind={kind}{links}", contents)
+}

@@ -1,19 +1,21 @@
 // The stored data, and the rules that every change to it has to pass.
 import server/saved_state { Tx }
 import server/store
+import ./archive { Archive }
 import ./network { Network }
 import ./roles { Role }
 
-pub type State { pub network: Network = Network() }
+pub type State { pub network: Network = Network(), pub archive: Archive = Archive() }
 pub State is store.Tables
 
 pub const database = saved_state.Database<State>.new()
 
 pub State is saved_state.Stored {
   keeps_members = true
+  keeps_files = true
 
   fn rules(before: State, after: State, edit tx: Tx) {
-    State { network } = after  // A new table won't compile until it's listed here.
+    State { network, archive } = after  // A new table won't compile until it's listed here.
     keeps_records = tx.role >= Role.records.level
 
     assets_by_staff = network.assets.all_changes(before.network.assets, (_, _, _) => keeps_records)
@@ -22,5 +24,27 @@ pub State is saved_state.Stored {
     cleared_by_staff =
       network.stuck_since.all_old_rows(before.network.stuck_since, _ => keeps_records)
     tx.guard_rule("only records staff say that a stuck valve works again", cleared_by_staff)
+
+    files_by_staff = archive.documents.all_changes(
+      before.archive.documents,
+      (_, _, _) => keeps_records,
+    ) and archive.links.all_changes(before.archive.links, (_, _, _) => keeps_records)
+    tx.guard_rule("only records staff change files and their links", files_by_staff)
+
+    tx.guard_rule("a link joins an asset and a file that both exist", links_hold(before, after))
   }
+}
+
+// A link can be broken by adding it, or by removing either of the things that it joins.
+fn links_hold(before: State, after: State) -> Bool {
+  (assets, documents, links) = (after.network.assets, after.archive.documents, after.archive.links)
+  links.all_changes(before.archive.links, ((asset, file), _, link) => {
+    link is none or (assets.has(asset) and documents.has(file))
+  })
+    and assets.all_changes(before.network.assets, (id, _, asset) => {
+      asset is not none or links.count_under(id) == 0
+    })
+    and documents.all_changes(before.archive.documents, (id, _, document) => {
+      document is not none or links.count_by(it => it.file, id) == 0
+    })
 }

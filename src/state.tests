@@ -1,15 +1,22 @@
 // These tests break each rule in `State.rules` on purpose. The routes never do, so nothing else
 // would notice if a rule were weakened or removed.
+import server/attachments { fake_file }
+import ./archive { FileId }
 import ./network { Asset }
 
-// Has a main M1, a working valve V1 and a stuck valve V2.
+// Has a main M1, a working valve V1 and a stuck valve V2, and a card that's linked to V1.
 fn sample() -> State {
   var state = State {}
   _ = state.network.save("M1", Asset { kind: :main, ends: ["A", "B"] })
   _ = state.network.save("V1", Asset { kind: :valve, ends: ["A", "C"] })
   _ = state.network.save("V2", Asset { kind: :valve, ends: ["B", "D"] })
   _ = state.network.mark_stuck("V2", Moment.epoch())
+  state.archive.link("V1", save_card(edit state))
   state
+}
+
+fn save_card(edit state: State, contents: Str = "card") -> FileId {
+  state.archive.save("card.pdf", :valve_card, fake_file(contents))
 }
 
 // Returns whether the rules let someone in this role make the edit to the sample.
@@ -31,4 +38,18 @@ test "anyone may mark a valve as stuck, and only records staff as repaired" {
   role = each(Role.all)
   expect is_allowed(role, state => { _ = state.network.mark_stuck("V1", Moment.epoch()) })
   expect is_allowed(role, state => state.network.mark_repaired("V2")) == (role != :crew)
+}
+
+test "only records staff change files and their links" {
+  role = each(Role.all)
+  expect is_allowed(role, state => { _ = save_card(edit state, "another") }) == (role != :crew)
+  expect is_allowed(role, state => state.archive.unlink_asset("V1")) == (role != :crew)
+}
+
+test "a link joins an asset and a file that both exist" {
+  card = fake_file("card").sha256
+  expect is_allowed(:records, state => state.archive.link("M1", card))
+  expect not is_allowed(:records, state => state.archive.link("M9", card))
+  expect not is_allowed(:records, state => state.archive.link("M1", "unknown"))
+  expect not is_allowed(:records, state => state.network.remove("V1"))
 }

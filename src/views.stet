@@ -2,6 +2,7 @@
 // added to a stored row isn't sent to clients by accident.
 import json { Json }
 import server/http
+import ./archive { FileId }
 import ./network { Asset, AssetId, AssetKind, Junction }
 import ./state { State }
 
@@ -15,6 +16,7 @@ pub data AssetView is Json {
   kind: AssetKind,
   ends: List<Junction>,
   stuck_since: Moment?,
+  files: List<FileId>,
 }
 
 pub fn asset_view(state: State, id: AssetId, asset: Asset) -> AssetView {
@@ -23,5 +25,6 @@ pub fn asset_view(state: State, id: AssetId, asset: Asset) -> AssetView {
     kind: asset.kind,
     ends: asset.ends,
     stuck_since: state.network.stuck_since.get(id),
+    files: state.archive.files_of(id),
   }
 }

@@ -1,0 +1,60 @@
+// The uploaded files, and the assets that each is linked to.
+import json { Json }
+import server/attachments
+import server/store
+import ./network { AssetId }
+
+// The SHA-256 of a file's bytes, in hex. So the same bytes are one file however often they're
+// uploaded, and a tablet can check what it downloaded.
+pub type FileId = Text where it.size <= 64
+
+pub type FileName = Text where is_file_name(it), "must be 1 to 255 bytes, and not a path"
+
+// A tablet may save the file under this name.
+fn is_file_name(name: Str) -> Bool {
+  1 <= name.size <= 255
+    and name != "."
+    and name != ".."
+    and not name.char_list().any(char => char is '/' | '\\' or char.is_unsafe_to_print())
+}
+
+pub type FileKind = valve_card | pipe_drawing | site_photo
+pub FileKind is Json
+
+pub data Document { name: FileName, kind: FileKind, contents: attachments.File }
+
+pub data LinkIndexes { file: store.Index<FileId> }
+
+pub LinkIndexes is store.Indexes<(AssetId, FileId), ()> {
+  fn add_keys(edit self, key: (AssetId, FileId), _row: ()) { @file.add(key.1) }
+}
+
+pub type Archive {
+  pub readonly documents: store.Table<FileId, Document> = store.Table(),
+  pub readonly links: store.Table<(AssetId, FileId), (), store.InMemory, LinkIndexes> =
+    store.Table(),
+}
+
+pub Archive is store.Tables
+
+pub fn Archive.new() -> Archive { Archive {} }
+
+pub fn Archive.files_of(self, asset: AssetId) -> List<FileId> {
+  @links.all().under(asset).keys().map(key => key.1)
+}
+
+pub fn Archive.assets_of(self, file: FileId) -> List<AssetId> {
+  @links.all_with_key(it => it.file, file).keys().map(key => key.0)
+}
+
+// If the archive has these bytes already, it keeps that copy and its links, under the new name and
+// kind.
+pub fn Archive.save(edit self, name: FileName, kind: FileKind, upload: attachments.File) -> FileId {
+  id: FileId = upload.sha256
+  @documents.put(id, Document { name, kind, contents: @documents.get(id)?.contents else upload })
+  id
+}
+
+pub fn Archive.link(edit self, asset: AssetId, file: FileId) { @links.put((asset, file), ()) }
+
+pub fn Archive.unlink_asset(edit self, asset: AssetId) { _ = @links.remove_range(:under(asset)) }

@@ -1,0 +1,93 @@
+// The routes for valve cards, pipe drawings and site photos.
+import error
+import json { Json }
+import server/attachments
+import server/http { Request, SignedIn }
+import server/rules
+import server/verbs { Verbs }
+import ./archive { Document, FileId, FileKind, FileName }
+import ./network { AssetId }
+import ./roles { RecordsStaff }
+import ./state { database, State }
+
+const max_file_bytes = 1 << 30
+
+// Every file counts against one quota, since it belongs to the utility and not to its uploader.
+const quota_owner = "records"
+
+pub const quota = attachments.Options {
+  max_bytes_per_owner: 1 << 42,
+  max_files_per_owner: 2_000_000,
+}
+
+pub fn add_routes(edit router: http.Router<Text>) {
+  uploads = http.Options { max_body: max_file_bytes, stream_body: true, time_limit: 2h }
+  router.with(uploads, group => group.write_stream("POST /files", upload))
+  router.read("GET /files/:id", show)
+  router.stream("GET /files/:id/contents", download)
+}
+
+data FileView is Json {
+  id: FileId,
+  name: FileName,
+  kind: FileKind,
+  bytes: Size,
+  assets: List<AssetId>,
+}
+
+fn view_of(state: State, id: FileId, document: Document) -> FileView {
+  Document { name, kind, contents } = document
+  FileView { id, name, kind, bytes: contents.blob.size, assets: state.archive.assets_of(id) }
+}
+
+fn view_by_id(state: State, id: FileId) -> FileView {
+  view_of(state, id, error.found(state.archive.documents.get(id)))
+}
+
+data Upload is http.Query { name: FileName, kind: FileKind, asset: List<AssetId> = [] }
+
+fn upload(staff: RecordsStaff, edit out: http.Stream, request: Request, sent: Upload) {
+  attachments.receive(
+    request,
+    rules.caller(staff.caller),
+    database.upload_folder(),
+    max_file_bytes,
+    edit out,
+    database,
+    // This runs before the body is read, and again in the change that saves it.
+    (state, _) => {
+      if not sent.asset.all(asset => state.network.assets.has(asset)) {
+        fail error.with_field(
+          error.conflict("there's no such asset", code: "unknown_asset"),
+          "asset",
+        )
+      }
+
+      quota_owner
+    },
+    (state, _, contents) => {
+      // An empty card would make a pack look complete, and tell the crew nothing.
+      error.check(contents.blob.size > 0, "the file is empty", code: "empty_file")
+      is_new = not state.archive.documents.has(contents.sha256)
+      id = state.archive.save(sent.name, sent.kind, contents)
+      for asset in sent.asset { state.archive.link(asset, id) }
+      http.json_of(if is_new { 201 } else { 200 }, view_by_id(state, id))
+    },
+  )
+}
+
+fn show(_: SignedIn<Text>, request: Request, id: FileId) -> FileView {
+  database.read(request, state => view_by_id(state, id))
+}
+
+fn download(_: SignedIn<Text>, edit out: http.Stream, request: Request, id: FileId) {
+  document = database.read(request, state => error.found(state.archive.documents.get(id)))
+  attachments.send(
+    request,
+    database.upload_folder(),
+    document.contents,
+    "application/octet-stream",
+    document.name,
+    edit out,
+  )
+}
