@@ -57,4 +57,11 @@ pub fn Archive.save(edit self, name: FileName, kind: FileKind, upload: attachmen
 
 pub fn Archive.link(edit self, asset: AssetId, file: FileId) { @links.put((asset, file), ()) }
 
+pub fn Archive.unlink(edit self, asset: AssetId, file: FileId) { @links.remove((asset, file)) }
+
 pub fn Archive.unlink_asset(edit self, asset: AssetId) { _ = @links.remove_range(:under(asset)) }
+
+pub fn Archive.remove(edit self, file: FileId) {
+  for asset in @assets_of(file) { @unlink(asset, file) }
+  @documents.remove(file)
+}

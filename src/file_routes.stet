@@ -2,13 +2,14 @@
 import error
 import json { Json }
 import server/attachments
-import server/http { Request, SignedIn }
+import server/http { Request, Response, SignedIn }
 import server/rules
 import server/verbs { Verbs }
 import ./archive { Document, FileId, FileKind, FileName }
 import ./network { AssetId }
 import ./roles { RecordsStaff }
 import ./state { database, State }
+import ./views { PageRequest }
 
 const max_file_bytes = 1 << 30
 
@@ -23,8 +24,12 @@ pub const quota = attachments.Options {
 pub fn add_routes(edit router: http.Router<Text>) {
   uploads = http.Options { max_body: max_file_bytes, stream_body: true, time_limit: 2h }
   router.with(uploads, group => group.write_stream("POST /files", upload))
+  router.read("GET /files", list)
   router.read("GET /files/:id", show)
   router.stream("GET /files/:id/contents", download)
+  router.write("DELETE /files/:id", remove)
+  router.write("PUT /assets/:id/files/:file", link)
+  router.write("DELETE /assets/:id/files/:file", unlink)
 }
 
 data FileView is Json {
@@ -76,6 +81,16 @@ fn upload(staff: RecordsStaff, edit out: http.Stream, request: Request, sent: Up
   )
 }
 
+data FilePage is Json { files: List<FileView>, next: Text? }
+
+fn list(_: SignedIn<Text>, request: Request, wanted: PageRequest) -> FilePage {
+  database.read(request, state => {
+    rows = state.archive.documents.all()
+    page = rows.page(wanted.from, wanted.limit, (id, document) => view_of(state, id, document))
+    FilePage { files: page.items, next: page.next }
+  })
+}
+
 fn show(_: SignedIn<Text>, request: Request, id: FileId) -> FileView {
   database.read(request, state => view_by_id(state, id))
 }
@@ -90,4 +105,31 @@ fn download(_: SignedIn<Text>, edit out: http.Stream, request: Request, id: File
     document.name,
     edit out,
   )
+}
+
+fn remove(staff: RecordsStaff, request: Request, id: FileId) -> Response {
+  database.write(request, staff.caller, (state, _) => {
+    if not state.archive.documents.has(id) { fail error.not_found() }
+    state.archive.remove(id)
+    http.empty(204)
+  })
+}
+
+fn link(staff: RecordsStaff, request: Request, id: AssetId, file: FileId) -> Response {
+  database.write(request, staff.caller, (state, _) => {
+    if not state.network.assets.has(id) or not state.archive.documents.has(file) {
+      fail error.not_found()
+    }
+
+    state.archive.link(id, file)
+    http.empty(204)
+  })
+}
+
+fn unlink(staff: RecordsStaff, request: Request, id: AssetId, file: FileId) -> Response {
+  database.write(request, staff.caller, (state, _) => {
+    if not state.archive.links.has((id, file)) { fail error.not_found() }
+    state.archive.unlink(id, file)
+    http.empty(204)
+  })
 }

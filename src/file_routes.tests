@@ -1,3 +1,4 @@
+import tasks
 import server/scenarios { anonymous, power_loss, start }
 import ./scenes { hire, log_in, save_assets, send_file, with_server }
 
@@ -47,5 +48,59 @@ test "a bad upload saves nothing" {
     }
 
     expect admin.get("/assets/M1").int_at("files.size") == 0
+  })
+}
+
+test "a file outlives its links, and its links go with it" {
+  with_server(() => {
+    admin = log_in("admin")
+    _ = save_assets(admin, ["M1 main A B", "M2 main B C", "V1 valve C D"])
+    id = send_file(admin, "a.pdf", "pipe_drawing", ["M1", "M2"], "abc").text_at("id")
+    expect admin.put("/assets/V1/files/{id}", "").status() == 204
+    expect admin.put("/assets/V9/files/{id}", "").status() == 404
+    expect admin.put("/assets/V1/files/unknown", "").status() == 404
+    expect admin.delete("/assets/M1/files/{id}").status() == 204
+    expect admin.delete("/assets/M1/files/{id}").status() == 404
+    expect admin.delete("/assets/M2").status() == 204
+    expect admin.get("/files").json_at("files.0.assets") == `["V1"]`
+
+    expect admin.delete("/files/{id}").status() == 204
+    expect admin.get("/files/{id}/contents").status() == 404
+    expect admin.get("/assets/V1").int_at("files.size") == 0
+  })
+}
+
+test "two uploads of the same bytes at once make one file, with both links" {
+  with_server(() => {
+    admin = log_in("admin")
+    _ = save_assets(admin, ["M0 main A B", "M1 main B C"])
+    statuses = simulate(only: [], () => {
+      tasks.map_index(2, i => send_file(admin, "a.pdf", "pipe_drawing", ["M{i}"], "abc").status())
+    })
+
+    expect statuses.sorted() == [200, 201]
+    files = admin.get("/files")
+    expect files.int_at("files.size") == 1 and files.json_at("files.0.assets") == `["M0","M1"]`
+    expect admin.get("/files/{files.text_at("files.0.id")}/contents").body == "abc"
+  })
+}
+
+test "whatever fails, an acknowledged upload is kept, and every listed file can be read" {
+  with_server(() => {
+    admin = log_in("admin")
+    _ = save_assets(admin, ["M1 main A B"])
+    replies = simulate(() => {
+      tasks.map_index(2, i => send_file(admin, "{i}", "pipe_drawing", ["M1"], "drawing {i}"))
+    })
+
+    asset = admin.get("/assets/M1")
+    for reply in replies {
+      if reply.end is :status(201) { expect asset.contains(reply.text_at("id")) }
+    }
+
+    for at in 0..asset.int_at("files.size") {
+      path = "/files/{asset.text_at("files.{at}")}"
+      expect admin.get("{path}/contents").body == "drawing {admin.get(path).text_at("name")}"
+    }
   })
 }
