@@ -56,6 +56,10 @@ fn show(_: SignedIn<Text>, request: Request, id: AssetId) -> AssetView {
 fn remove(staff: RecordsStaff, request: Request, id: AssetId) -> Response {
   database.write(request, staff.caller, (state, _) => {
     _ = error.found(state.network.assets.get(id))
+    if state.has_break_on(id) {
+      fail error.conflict("the asset has an open break", code: "open_break")
+    }
+
     state.network.remove(id)
     state.archive.unlink_asset(id)
     http.empty(204)

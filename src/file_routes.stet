@@ -61,12 +61,7 @@ fn upload(staff: RecordsStaff, edit out: http.Stream, request: Request, sent: Up
     database,
     // This runs before the body is read, and again in the change that saves it.
     (state, _) => {
-      if not sent.asset.all(asset => state.network.assets.has(asset)) {
-        fail error.with_field(
-          error.conflict("there's no such asset", code: "unknown_asset"),
-          "asset",
-        )
-      }
+      if not sent.asset.all(asset => state.network.assets.has(asset)) { fail views.unknown_asset() }
 
       quota_owner
     },

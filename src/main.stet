@@ -10,6 +10,7 @@ import server/members
 import server/saved_state
 import ./accounts
 import ./asset_routes
+import ./break_routes
 import ./file_routes
 import ./roles { Role }
 import ./state { database }
@@ -18,6 +19,7 @@ fn add_routes(edit router: http.Router<Text>) {
   accounts.add_routes(edit router)
   asset_routes.add_routes(edit router)
   file_routes.add_routes(edit router)
+  break_routes.add_routes(edit router)
   router.health("/healthz", () => true)
 }
 

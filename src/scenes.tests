@@ -40,3 +40,7 @@ pub fn send_file(client: TestClient, name: Str, kind: Str, assets: [Str], conten
   links = assets.map(asset => "&asset={asset}").join("")
   client.call_with_bytes("POST", "/files?name={name}&kind={kind}{links}", contents)
 }
+
+pub fn report_break(client: TestClient, asset: Str) -> Reply {
+  client.post("/breaks", json.object().put("asset", asset).finish())
+}

@@ -2,10 +2,26 @@
 import server/saved_state { Tx }
 import server/store
 import ./archive { Archive }
-import ./network { Network }
+import ./network { AssetId, Network }
 import ./roles { Role }
 
-pub type State { pub network: Network = Network(), pub archive: Archive = Archive() }
+pub type Note = Text where it.size <= 2_000, "must be at most 2,000 bytes"
+
+// A break that's been reported, and isn't yet repaired.
+pub data Break { asset: AssetId, note: Note, reported_at: Moment }
+
+pub data BreakIndexes { asset: store.Index<AssetId> }
+
+pub BreakIndexes is store.Indexes<Text, Break> {
+  fn add_keys(edit self, _id: Text, reported: Break) { @asset.add(reported.asset) }
+}
+
+pub type State {
+  pub network: Network = Network(),
+  pub archive: Archive = Archive(),
+  pub breaks: store.Table<Text, Break, store.InMemory, BreakIndexes> = store.Table(),
+}
+
 pub State is store.Tables
 
 pub const database = saved_state.Database<State>.new()
@@ -15,7 +31,7 @@ pub State is saved_state.Stored {
   keeps_files = true
 
   fn rules(before: State, after: State, edit tx: Tx) {
-    State { network, archive } = after  // A new table won't compile until it's listed here.
+    State { network, archive, breaks } = after  // A new table won't compile until it's listed here.
     keeps_records = tx.role >= Role.records.level
 
     assets_by_staff = network.assets.all_changes(before.network.assets, (_, _, _) => keeps_records)
@@ -32,6 +48,13 @@ pub State is saved_state.Stored {
     tx.guard_rule("only records staff change files and their links", files_by_staff)
 
     tx.guard_rule("a link joins an asset and a file that both exist", links_hold(before, after))
+    tx.guard_rule("an open break is on an asset that exists", breaks_hold(before, after))
+
+    tx.guard_rule(
+      "at most 100,000 breaks are open",
+      breaks.size() <= 100_000,
+      message: "Too many breaks are open. Close those that have been repaired.",
+    )
   }
 }
 
@@ -47,4 +70,16 @@ fn links_hold(before: State, after: State) -> Bool {
     and documents.all_changes(before.archive.documents, (id, _, document) => {
       document is not none or links.count_by(it => it.file, id) == 0
     })
+}
+
+fn breaks_hold(before: State, after: State) -> Bool {
+  assets = after.network.assets
+  after.breaks.all_new_values(before.breaks, reported => reported.asset, id => assets.has(id))
+    and assets.all_changes(before.network.assets, (id, _, asset) => {
+      asset is not none or not after.has_break_on(id)
+    })
+}
+
+pub fn State.has_break_on(self, asset: AssetId) -> Bool {
+  @breaks.count_by(it => it.asset, asset) > 0
 }

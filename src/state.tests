@@ -4,7 +4,7 @@ import server/attachments { fake_file }
 import ./archive { FileId }
 import ./network { Asset }
 
-// Has a main M1, a working valve V1 and a stuck valve V2, and a card that's linked to V1.
+// Has a broken main M1, a working valve V1 and a stuck valve V2, and a card that's linked to V1.
 fn sample() -> State {
   var state = State {}
   _ = state.network.save("M1", Asset { kind: :main, ends: ["A", "B"] })
@@ -12,7 +12,12 @@ fn sample() -> State {
   _ = state.network.save("V2", Asset { kind: :valve, ends: ["B", "D"] })
   _ = state.network.mark_stuck("V2", Moment.epoch())
   state.archive.link("V1", save_card(edit state))
+  add_break(edit state, 0, "M1")
   state
+}
+
+fn add_break(edit state: State, number: Int, asset: AssetId) {
+  state.breaks.insert("{number}", Break { asset, note: "", reported_at: Moment.epoch() })
 }
 
 fn save_card(edit state: State, contents: Str = "card") -> FileId {
@@ -52,4 +57,17 @@ test "a link joins an asset and a file that both exist" {
   expect not is_allowed(:records, state => state.archive.link("M9", card))
   expect not is_allowed(:records, state => state.archive.link("M1", "unknown"))
   expect not is_allowed(:records, state => state.network.remove("V1"))
+}
+
+test "an open break is on an asset that exists" {
+  expect is_allowed(:crew, state => add_break(edit state, 1, "V1"))
+  expect not is_allowed(:crew, state => add_break(edit state, 1, "M9"))
+  expect is_allowed(:records, state => state.network.remove("V2"))
+  expect not is_allowed(:records, state => state.network.remove("M1"))
+}
+
+test "at most 100,000 breaks are open" {
+  set_time_limit(120s)
+  expect is_allowed(:crew, state => for n in 1..100_000 { add_break(edit state, n, "M1") })
+  expect not is_allowed(:crew, state => for n in 1..100_001 { add_break(edit state, n, "M1") })
 }

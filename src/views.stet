@@ -1,10 +1,11 @@
 // The shapes that several routes read or send. Replies have their own types, so that a field that's
 // added to a stored row isn't sent to clients by accident.
+import error
 import json { Json }
 import server/http
 import ./archive { FileId }
 import ./network { Asset, AssetId, AssetKind, Junction }
-import ./state { State }
+import ./state { Break, State }
 
 type PageSize = Int where 1 <= it <= 1_000
 
@@ -27,4 +28,15 @@ pub fn asset_view(state: State, id: AssetId, asset: Asset) -> AssetView {
     stuck_since: state.network.stuck_since.get(id),
     files: state.archive.files_of(id),
   }
+}
+
+// The refusal of a request whose `asset` field names one that isn't in the network.
+pub fn unknown_asset() -> error.Error {
+  error.with_field(error.conflict("there's no such asset", code: "unknown_asset"), "asset")
+}
+
+pub data BreakView is Json { id: Text, asset: AssetId, note: Text, reported_at: Moment }
+
+pub fn break_view(id: Str, reported: Break) -> BreakView {
+  BreakView { id, asset: reported.asset, note: reported.note, reported_at: reported.reported_at }
 }

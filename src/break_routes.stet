@@ -1,0 +1,44 @@
+// The routes for reported breaks.
+import error
+import json { Json }
+import server/http { Created, Reply, Request, Response, SignedIn }
+import server/verbs { Verbs }
+import ./network { AssetId }
+import ./state { Break, database, Note }
+import ./views { break_view, BreakView, PageRequest }
+
+pub fn add_routes(edit router: http.Router<Text>) {
+  router.write("POST /breaks", report)
+  router.read("GET /breaks", list)
+  router.write("DELETE /breaks/:id", close)
+}
+
+data Report is Json { asset: AssetId, note: Note = "" }
+
+fn report(caller: SignedIn<Text>, request: Request, sent: Report) -> Response {
+  database.write(request, caller, (state, tx) => {
+    if not state.network.assets.has(sent.asset) { fail views.unknown_asset() }
+    id = tx.new_id()
+    reported = Break { asset: sent.asset, note: sent.note, reported_at: tx.now }
+    state.breaks.insert(id, reported)
+    Created(break_view(id, reported)).respond()
+  })
+}
+
+data BreakPage is Json { breaks: List<BreakView>, next: Text? }
+
+fn list(_: SignedIn<Text>, request: Request, wanted: PageRequest) -> BreakPage {
+  database.read(request, state => {
+    rows = state.breaks.all()
+    page = rows.page(wanted.from, wanted.limit, (id, reported) => break_view(id, reported))
+    BreakPage { breaks: page.items, next: page.next }
+  })
+}
+
+fn close(caller: SignedIn<Text>, request: Request, id: Str) -> Response {
+  database.write(request, caller, (state, _) => {
+    if not state.breaks.has(id) { fail error.not_found() }
+    state.breaks.remove(id)
+    http.empty(204)
+  })
+}
