@@ -43,6 +43,11 @@ pub fn Archive.files_of(self, asset: AssetId) -> List<FileId> {
   @links.all().under(asset).keys().map(key => key.1)
 }
 
+// For an id that came from a link.
+pub fn Archive.document(self, id: FileId) -> Document {
+  @documents.get(id) else panic("a linked file exists")
+}
+
 pub fn Archive.assets_of(self, file: FileId) -> List<AssetId> {
   @links.all_with_key(it => it.file, file).keys().map(key => key.0)
 }

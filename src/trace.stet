@@ -6,6 +6,8 @@ import ./network { Asset, AssetId, Junction, Network }
 // valves that lead out. All three are in order of the number of steps from where the trace began.
 pub data Zone { junctions: Set<Junction>, inside: List<AssetId>, boundary: List<AssetId> }
 
+pub fn Zone.assets(self) -> List<AssetId> { @boundary + @inside }
+
 pub spec fn is_working_valve(network: Network, id: AssetId) -> Bool {
   network.assets.row(id)?.kind == :valve and network.stuck_since.row(id) is none
 }
@@ -46,6 +48,23 @@ pub fn zone_around(network: Network, starts: [Junction]) -> Zone {
   }
 
   Zone { junctions, inside, boundary }
+}
+
+// Returns the zones on the far sides of the section's boundary valves. A zone is listed once,
+// however many of those valves lead to it.
+pub fn zones_beyond(network: Network, section: Zone) -> List<Zone> {
+  var zones = List<Zone>(), covered = copy section.junctions
+  for id in section.boundary {
+    valve = network.assets.get(id) else panic("a boundary valve is in the network")
+    for end in valve.ends {
+      if covered.has(end) { continue }
+      zone = zone_around(network, [end])
+      covered.add_all(zone.junctions)
+      zones.push(zone)
+    }
+  }
+
+  zones
 }
 
 // Whether an asset that can't be closed has an end at each of these junctions.
