@@ -1,8 +1,9 @@
-// The routes for reported breaks.
+// The routes for reported breaks, and their packs.
 import error
 import json { Json }
 import server/http { Created, Reply, Request, Response, SignedIn }
 import server/verbs { Verbs }
+import ./manifest { Manifest }
 import ./network { AssetId }
 import ./state { Break, database, Note }
 import ./views { break_view, BreakView, PageRequest }
@@ -11,6 +12,7 @@ pub fn add_routes(edit router: http.Router<Text>) {
   router.write("POST /breaks", report)
   router.read("GET /breaks", list)
   router.write("DELETE /breaks/:id", close)
+  router.read("GET /breaks/:id/pack", show_pack)
 }
 
 data Report is Json { asset: AssetId, note: Note = "" }
@@ -40,5 +42,15 @@ fn close(caller: SignedIn<Text>, request: Request, id: Str) -> Response {
     if not state.breaks.has(id) { fail error.not_found() }
     state.breaks.remove(id)
     http.empty(204)
+  })
+}
+
+data Tablet is http.Query { allowance: Size }
+
+// A pack isn't saved, so it always reflects the latest stuck valves and files.
+fn show_pack(_: SignedIn<Text>, request: Request, id: Str, tablet: Tablet) -> Manifest {
+  now = Clock.now()
+  database.read(request, state => {
+    manifest.build(state, id, error.found(state.breaks.get(id)), tablet.allowance, now)
   })
 }

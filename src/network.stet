@@ -46,6 +46,9 @@ pub Network is store.Tables
 
 pub fn Network.new() -> Network { Network {} }
 
+// For an id that came from a trace or an open break.
+pub fn Network.asset(self, id: AssetId) -> Asset { @assets.get(id) else panic("the asset exists") }
+
 // Returns the assets that have an end at this junction.
 pub fn Network.assets_at(self, junction: Junction) -> List<(AssetId, Asset)> {
   claim every (id, asset) in result { @assets.row(id) == some(asset) and asset.ends.has(junction) }

@@ -21,8 +21,7 @@ pub fn Pack.includes(self, file: FileId) -> Bool {
 
 // A broken valve can't hold water back, so the trace starts from both ends of whatever is broken.
 pub fn build(network: Network, archive: Archive, broken: AssetId, allowance: Size) -> Pack {
-  asset = network.assets.get(broken) else panic("a break is on an asset that exists")
-  section = zone_around(network, asset.ends)
+  section = zone_around(network, network.asset(broken).ends)
   fallbacks = zones_beyond(network, section)
 
   essential = files_for(archive, [broken] + section.assets())

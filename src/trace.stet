@@ -55,8 +55,7 @@ pub fn zone_around(network: Network, starts: [Junction]) -> Zone {
 pub fn zones_beyond(network: Network, section: Zone) -> List<Zone> {
   var zones = List<Zone>(), covered = copy section.junctions
   for id in section.boundary {
-    valve = network.assets.get(id) else panic("a boundary valve is in the network")
-    for end in valve.ends {
+    for end in network.asset(id).ends {
       if covered.has(end) { continue }
       zone = zone_around(network, [end])
       covered.add_all(zone.junctions)

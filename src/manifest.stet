@@ -1,0 +1,89 @@
+// A pack as the tablet gets it. It has all that a crew needs to make sense of its files offline.
+import json { Json }
+import ./allowance { Files }
+import ./archive { FileId, FileKind, FileName }
+import ./network { AssetId }
+import ./pack { Pack }
+import ./state { Break, State }
+import ./trace { Zone }
+import ./views { asset_view, AssetView, break_view, BreakView }
+
+// `files` is in the order to download them. `is_isolated` is false if the section has a supply in
+// it, which closing `valves` won't shut off.
+pub data Manifest is Json {
+  reported: BreakView,
+  built_at: Moment,
+  allowance_bytes: Size,
+  used_bytes: Size,
+  is_complete: Bool,
+  is_isolated: Bool,
+  section: List<AssetView>,
+  valves: List<AssetView>,
+  fallbacks: List<Fallback>,
+  files: List<Entry>,
+  omitted: List<Entry>,
+}
+
+// If any valve in `if_fails` won't close, the water reaches `section` too, and the crew closes
+// `valves` as well as the pack's own.
+pub data Fallback {
+  if_fails: List<AssetId>,
+  is_complete: Bool,
+  is_isolated: Bool,
+  section: List<AssetView>,
+  valves: List<AssetView>,
+}
+
+pub type Need = essential | fallback
+pub data Entry { id: FileId, name: FileName, kind: FileKind, bytes: Size, need: Need }
+
+pub fn build(state: State, id: Str, reported: Break, allowance: Size, now: Moment) -> Manifest {
+  chosen = pack.build(state.network, state.archive, reported.asset, allowance)
+  Pack { section, essential_files, fallback_files, .. } = chosen
+  is_isolated = not has_supply(state, section)
+  first_valves = Set.of(section.boundary)
+
+  Manifest {
+    reported: break_view(id, reported),
+    built_at: now,
+    allowance_bytes: allowance,
+    used_bytes: allowance - fallback_files.room_left,
+    is_complete: chosen.is_complete(),
+    is_isolated,
+    section: views_of(state, section.inside),
+    valves: views_of(state, section.boundary),
+    fallbacks: chosen.fallbacks.map(zone => {
+      next_valves = zone.boundary.filter(valve => not first_valves.has(valve))
+      Fallback {
+        if_fails: zone.boundary.filter(valve => first_valves.has(valve)),
+        is_complete: has_every_file(state, chosen, zone.inside + next_valves),
+        is_isolated: is_isolated and not has_supply(state, zone),
+        section: views_of(state, zone.inside),
+        valves: views_of(state, next_valves),
+      }
+    }),
+    files: entries(state, essential_files.included, :essential)
+      + entries(state, fallback_files.included, :fallback),
+    omitted: entries(state, essential_files.omitted, :essential)
+      + entries(state, fallback_files.omitted, :fallback),
+  }
+}
+
+fn has_supply(state: State, zone: Zone) -> Bool {
+  zone.inside.any(id => state.network.asset(id).kind == :supply)
+}
+
+fn has_every_file(state: State, chosen: Pack, assets: [AssetId]) -> Bool {
+  assets.all(asset => state.archive.files_of(asset).all(file => chosen.includes(file)))
+}
+
+fn views_of(state: State, assets: [AssetId]) -> List<AssetView> {
+  assets.map(id => asset_view(state, id, state.network.asset(id)))
+}
+
+fn entries(state: State, files: Files, need: Need) -> List<Entry> {
+  files.map((id, bytes) => {
+    document = state.archive.document(id)
+    Entry { id, name: document.name, kind: document.kind, bytes, need }
+  })
+}

@@ -1,0 +1,123 @@
+import tasks
+import server/scenarios { Reply, TestClient }
+import ./scenes { hire, log_in, report_break, save_assets, send_file, with_server }
+
+with scenarios
+
+// S1 -V0- M0 -V1- M1 -V2- M2 -V3- M3. Reports a break on M1, and returns the path of its pack.
+fn set_up_street(admin: TestClient) -> Text {
+  _ = save_assets(admin, [
+    "S1 supply A", "V0 valve A B", "M0 main B C", "V1 valve C D", "M1 main D E", "V2 valve E F",
+    "M2 main F G", "V3 valve G H", "M3 main H I",
+  ])
+
+  _ = send_file(admin, "plan", "pipe_drawing", ["M0", "V1", "M1", "V2"], "p".repeat(100))
+  _ = send_file(admin, "plan2", "pipe_drawing", ["M2"], "q".repeat(40))
+  _ = send_file(admin, "plan3", "pipe_drawing", ["M3"], "r".repeat(40))
+  for n in 0..4 {
+    _ = send_file(admin, "card{n}", "valve_card", ["V{n}"], "{n}".repeat(10))
+  }
+
+  "/breaks/{report_break(admin, "M1").text_at("id")}/pack"
+}
+
+// Joins one field of each item in a list.
+fn listed(reply: Reply, list: Str, field: Str = "id") -> Text {
+  List.filled_by(reply.int_at("{list}.size"), at => reply.text_at("{list}.{at}.{field}")).join(" ")
+}
+
+test "a pack has the section's files, and then those for one more failed valve" {
+  with_server(() => {
+    path = set_up_street(log_in("admin"))
+    carl = hire("carl", "crew")
+    got = carl.get("{path}?allowance=1000")
+    expect got.json_at("is_complete") == "true" and got.json_at("is_isolated") == "true"
+    expect listed(got, "section") == "M1" and listed(got, "valves") == "V1 V2"
+    expect listed(got, "files", "name") == "card1 card2 plan card0 card3 plan2"
+    expect listed(got, "files", "need")
+      == "essential essential essential fallback fallback fallback"
+    expect got.int_at("used_bytes") == 180 and got.int_at("omitted.size") == 0
+
+    expect listed(got, "fallbacks", "if_fails.0") == "V1 V2"
+    expect listed(got, "fallbacks.1.section") == "M2" and listed(got, "fallbacks.1.valves") == "V3"
+    expect carl.get("/files/{got.text_at("valves.1.files.0")}").contains("V2")
+    expect carl.get("/files/{got.text_at("files.0.id")}/contents").body == "1111111111"
+  })
+}
+
+test "a pack names what it leaves out, and is incomplete only if that's essential" {
+  with_server(() => {
+    admin = log_in("admin")
+    path = set_up_street(admin)
+    tight = admin.get("{path}?allowance=140")
+    expect tight.json_at("is_complete") == "true" and listed(tight, "omitted", "name") == "plan2"
+    expect tight.json_at("fallbacks.0.is_complete") == "true"
+    expect tight.json_at("fallbacks.1.is_complete") == "false"
+
+    short = admin.get("{path}?allowance=119")
+    expect short.json_at("is_complete") == "false" and short.int_at("used_bytes") == 80
+    expect listed(short, "omitted", "name") == "plan"
+      and listed(short, "omitted", "need") == "essential"
+    expect short.json_at("fallbacks.0.is_complete") == "false"  // M0 needs the plan too.
+  })
+}
+
+test "a valve that's found stuck makes the files beyond it essential" {
+  with_server(() => {
+    admin = log_in("admin")
+    path = set_up_street(admin)
+    _ = admin.put("/assets/V2/stuck", "")
+    got = admin.get("{path}?allowance=170")
+    expect listed(got, "section") == "M1 V2 M2" and listed(got, "valves") == "V1 V3"
+    expect listed(got, "files", "name") == "card1 card3 card2 plan plan2"
+    expect listed(got, "omitted", "name") == "card0 plan3"
+  })
+}
+
+test "a pack says when no valve is left between the break and a supply" {
+  with_server(() => {
+    admin = log_in("admin")
+    path = "{set_up_street(admin)}?allowance=1000"
+    _ = admin.put("/assets/V1/stuck", "")
+    got = admin.get(path)
+    expect got.json_at("is_isolated") == "true"
+      and listed(got, "fallbacks", "if_fails.0") == "V2 V0"
+    expect got.json_at("fallbacks.0.is_isolated") == "true"
+    expect got.json_at("fallbacks.1.is_isolated") == "false"
+
+    _ = admin.put("/assets/V0/stuck", "")
+    expect admin.get(path).json_at("is_isolated") == "false"
+    expect admin.get(path).json_at("fallbacks.0.is_isolated") == "false"
+  })
+}
+
+test "a pack needs an open break and an allowance" {
+  with_server(() => {
+    admin = log_in("admin")
+    path = set_up_street(admin)
+    for query in [
+      "", "?allowance=", "?allowance=-1", "?allowance=1.5", "?allowance=99999999999999999999",
+    ] {
+      expect admin.get("{path}{query}").status() == 400
+    }
+
+    expect admin.get("/breaks/unknown/pack?allowance=1").status() == 404
+  })
+}
+
+test "a pack that's built during other changes shows one moment" {
+  with_server(() => {
+    admin = log_in("admin")
+    path = "{set_up_street(admin)}?allowance=1000"
+    replies = simulate(only: [], () => tasks.map_index(3, i => match i {
+      0 => admin.put("/assets/V2/stuck", "")
+      1 => admin.get(path)
+      else => admin.delete("/assets/M3")
+    }))
+
+    seen = (listed(replies[1], "valves"), listed(replies[1], "files", "name"))
+    expect seen == ("V1 V2", "card1 card2 plan card0 card3 plan2")
+      or seen == ("V1 V3", "card1 card3 card2 plan plan2 card0 plan3")
+      or seen == ("V1 V3", "card1 card3 card2 plan plan2 card0")
+  })
+}
