@@ -8,6 +8,8 @@ import ./network { AssetId }
 // uploaded, and a tablet can check what it downloaded.
 pub type FileId = Text where it.size <= 64
 
+pub fn id_of(upload: attachments.File) -> FileId { FileId(upload.sha256) }
+
 pub type FileName = Text where is_file_name(it), "must be 1 to 255 bytes, and not a path"
 
 // A tablet may save the file under this name.
@@ -55,7 +57,7 @@ pub fn Archive.assets_of(self, file: FileId) -> List<AssetId> {
 // If the archive has these bytes already, it keeps that copy and its links, under the new name and
 // kind.
 pub fn Archive.save(edit self, name: FileName, kind: FileKind, upload: attachments.File) -> FileId {
-  id: FileId = upload.sha256
+  id = id_of(upload)
   @documents.put(id, Document { name, kind, contents: @documents.get(id)?.contents else upload })
   id
 }

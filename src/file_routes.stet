@@ -68,7 +68,7 @@ fn upload(staff: RecordsStaff, edit out: http.Stream, request: Request, sent: Up
     (state, _, contents) => {
       // An empty card would make a pack look complete, and tell the crew nothing.
       error.check(contents.blob.size > 0, "the file is empty", code: "empty_file")
-      is_new = not state.archive.documents.has(contents.sha256)
+      is_new = not state.archive.documents.has(archive.id_of(contents))
       id = state.archive.save(sent.name, sent.kind, contents)
       for asset in sent.asset { state.archive.link(asset, id) }
       http.json_of(if is_new { 201 } else { 200 }, view_by_id(state, id))
