@@ -3,7 +3,7 @@ import error
 import json { Json }
 import server/http { Created, Reply, Request, Response, SignedIn }
 import server/verbs { Verbs }
-import ./manifest { Manifest }
+import ./manifest
 import ./network { AssetId }
 import ./state { Break, database, Note }
 import ./views { break_view, BreakView, PageRequest }
@@ -12,7 +12,11 @@ pub fn add_routes(edit router: http.Router<Text>) {
   router.write("POST /breaks", report)
   router.read("GET /breaks", list)
   router.write("DELETE /breaks/:id", close)
-  router.read("GET /breaks/:id/pack", show_pack)
+
+  // Where valves are missing or stuck, a pack can describe the whole network. It's needed most just
+  // then, so a busy server lets it finish.
+  packs = http.Options { memory: 1 << 30, slow: :finish }
+  router.with(packs, group => group.read("GET /breaks/:id/pack", show_pack))
 }
 
 data Report is Json { asset: AssetId, note: Note = "" }
@@ -48,9 +52,11 @@ fn close(caller: SignedIn<Text>, request: Request, id: Str) -> Response {
 data Tablet is http.Query { allowance: Size }
 
 // A pack isn't saved, so it always reflects the latest stuck valves and files.
-fn show_pack(_: SignedIn<Text>, request: Request, id: Str, tablet: Tablet) -> Manifest {
+fn show_pack(_: SignedIn<Text>, request: Request, id: Str, tablet: Tablet) -> Response {
   now = Clock.now()
   database.read(request, state => {
-    manifest.build(state, id, error.found(state.breaks.get(id)), tablet.allowance, now)
+    // The JSON is written here too, where other requests get their turns.
+    reported = error.found(state.breaks.get(id))
+    http.json_of(200, manifest.build(state, id, reported, tablet.allowance, now))
   })
 }
