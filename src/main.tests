@@ -1,0 +1,38 @@
+// These tests find every route by themselves, including any that's added later.
+import server/access_test { Customer }
+import server/request_search
+import server/scenarios
+import ./scenes { hire, log_in, report_break, save_assets, send_file, with_server }
+
+// Everyone works for one utility, so this sets up a depot's people and their street.
+fn set_up_depot(name: Str) -> Customer {
+  admin = log_in("admin")
+  (clerk, crew) = (hire("{name}-clerk", "records"), hire("{name}-crew", "crew"))
+  (pipe, valve) = ("{name}-main", "{name}-valve")
+  _ = save_assets(clerk, ["{valve} valve B C", "{pipe} main A B", "{name}-spur main C D"])
+  card = send_file(clerk, "{name}.pdf", "valve_card", [valve], "{name}'s card").text_at("id")
+  _ = clerk.put("/assets/{pipe}/files/{card}", "")
+  _ = crew.put("/assets/{valve}/stuck", "")
+  _ = crew.get("/breaks/{report_break(crew, pipe).text_at("id")}/pack?allowance=20")
+
+  Customer {
+    people: [admin, clerk, crew],
+    refused: [
+      (clerk, "GET POST DELETE /members/*"),
+      (crew, "GET POST DELETE /members/*"),
+      (crew, "POST DELETE /files/*"),
+      (crew, "POST DELETE /assets/*"),
+      (crew, "PUT /assets/:id/files/:file"),
+    ],
+  }
+}
+
+test "each route refuses strangers, and the roles that it isn't for" with scenarios {
+  set_time_limit(5m)
+  access_test.run(with_server, set_up_depot, [:shared("/*")])
+}
+
+// This fails if a generated request breaks a rule in state.stet, causes a panic or gets a 500.
+test "no sequence of requests breaks a rule" (seed: request_search.Seed) with scenarios {
+  request_search.run(with_server, seed, set_up_depot)
+}
