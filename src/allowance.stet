@@ -6,6 +6,8 @@ pub type Files = Map<FileId, Size>
 
 pub data Filling { included: Files, omitted: Files, room_left: Size }
 
+pub spec fn Filling.lists(self, id: FileId) -> Bool { @included.has(id) or @omitted.has(id) }
+
 pub spec fn total(files: Files) -> Int { files.values().sum() }
 
 // Whether each wanted file is either included or omitted, at its true size, and no other file is.

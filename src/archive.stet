@@ -41,7 +41,13 @@ pub Archive is store.Tables
 
 pub fn Archive.new() -> Archive { Archive {} }
 
+pub spec fn Archive.is_linked(self, asset: AssetId, file: FileId) -> Bool {
+  @links.row((asset, file)) is not none
+}
+
 pub fn Archive.files_of(self, asset: AssetId) -> List<FileId> {
+  claim every file: FileId { result.has(file) == @is_linked(asset, file) }
+
   @links.all().under(asset).keys().map(key => key.1)
 }
 

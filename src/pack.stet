@@ -1,8 +1,10 @@
 // Choosing what goes in a crew's pack.
-import ./allowance { accounts_for, Files, fill, Filling, total }
-import ./archive { Archive, Document, FileId, FileKind }
-import ./network { AssetId, Junction, Network }
-import ./trace { is_connected, is_sealed, is_working_valve, Zone, zone_around, zones_beyond }
+import ./allowance { Files, fill, Filling, total }
+import ./archive { Archive, FileId, FileKind }
+import ./network { AssetId, Network }
+import ./trace {
+  can_be_shut_off, covers_each_failure, is_connected, Zone, zone_around, zones_beyond,
+}
 
 // `section` is what the crew shuts off. Each of `fallbacks` is what they'd have to shut off as well
 // if a valve between it and the section failed.
@@ -19,8 +21,64 @@ pub fn Pack.includes(self, file: FileId) -> Bool {
   @essential_files.included.has(file) or @fallback_files.included.has(file)
 }
 
+spec fn is_for(archive: Archive, zone: Zone, file: FileId) -> Bool {
+  (any asset in zone.inside { archive.is_linked(asset, file) })
+    or any asset in zone.boundary { archive.is_linked(asset, file) }
+}
+
+spec fn has_true_sizes(archive: Archive, files: Files) -> Bool {
+  every id, bytes in files { archive.documents.row(id)?.contents.blob.size == bytes }
+}
+
 // A broken valve can't hold water back, so the trace starts from both ends of whatever is broken.
 pub fn build(network: Network, archive: Archive, broken: AssetId, allowance: Size) -> Pack {
+  // The section has the break in it, goes no further than water can, and is shut off by valves that
+  // aren't stuck. So is whatever lies behind any one of those valves.
+  claim network.assets.row(broken) is some(asset)
+    and (every end in asset.ends { result.section.junctions.has(end) })
+    and is_connected(network, asset.ends, result.section.junctions.keys())
+  claim can_be_shut_off(network, result.section)
+  claim covers_each_failure(network, result.section, result.fallbacks)
+
+  // Every essential file is included, or it's named and the pack is incomplete.
+  claim every file: FileId {
+    if is_for(archive, result.section, file) {
+      result.essential_files.included.has(file)
+        or (result.essential_files.omitted.has(file) and not result.is_complete())
+    }
+  }
+
+  // No other file is called essential.
+  claim every file: FileId {
+    if result.essential_files.lists(file) { is_for(archive, result.section, file) }
+  }
+
+  // Every fallback file is included or named.
+  claim every file: FileId {
+    if result.fallbacks.any(zone => is_for(archive, zone, file)) {
+      result.essential_files.lists(file) or result.fallback_files.lists(file)
+    }
+  }
+
+  // Each file is counted once, at its true size, and they fit.
+  claim every file: FileId {
+    not (result.essential_files.lists(file) and result.fallback_files.lists(file))
+  }
+
+  claim has_true_sizes(archive, result.essential_files.included)
+    and has_true_sizes(archive, result.fallback_files.included)
+  claim total(result.essential_files.included)
+      + total(result.fallback_files.included)
+      + result.fallback_files.room_left
+    == allowance
+
+  // An essential file is left out only if it wouldn't fit even with no fallback files.
+  claim every _, bytes in result.essential_files.omitted {
+    total(result.essential_files.included) + bytes > allowance
+  }
+
+  claim has_true_sizes(archive, result.essential_files.omitted)
+
   section = zone_around(network, network.asset(broken).ends)
   fallbacks = zones_beyond(network, section)
 
@@ -36,11 +94,27 @@ pub fn build(network: Network, archive: Archive, broken: AssetId, allowance: Siz
 
 // Returns the files that are linked to these assets, by kind, and then in the order of the assets.
 fn files_for(archive: Archive, assets: [AssetId]) -> Files {
+  claim every file: FileId {
+    result.has(file) == any asset in assets { archive.is_linked(asset, file) }
+  }
+
+  claim has_true_sizes(archive, result)
+
   var linked = Set<FileId>()
-  for asset in assets { linked.extend(archive.files_of(asset)) }
+  for at, asset in assets {
+    invariant every file: FileId {
+      linked.has(file) == any done in assets[..at] { archive.is_linked(done, file) }
+    }
+
+    linked.extend(archive.files_of(asset))
+  }
 
   var files = Files()
-  for id in linked.keys().sorted_by(id => rank(archive.document(id).kind)) {
+  ranked = linked.keys().sorted_by(id => rank(archive.document(id).kind))
+  for at, id in ranked {
+    invariant every file: FileId { files.has(file) == ranked[..at].has(file) }
+    invariant has_true_sizes(archive, files)
+
     files[id] = archive.document(id).contents.blob.size
   }
 

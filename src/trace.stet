@@ -26,6 +26,10 @@ pub spec fn is_sealed(network: Network, zone: Zone) -> Bool {
   }
 }
 
+pub spec fn can_be_shut_off(network: Network, zone: Zone) -> Bool {
+  is_sealed(network, zone) and every id in zone.boundary { is_working_valve(network, id) }
+}
+
 // Whether each junction is a start, or has an open way to it from an earlier one.
 pub spec fn is_connected(network: Network, starts: [Junction], junctions: [Junction]) -> Bool {
   every at, junction in junctions {
@@ -50,20 +54,51 @@ pub fn zone_around(network: Network, starts: [Junction]) -> Zone {
   Zone { junctions, inside, boundary }
 }
 
+// Whether every end of a boundary valve is in the section, or in another zone that can be shut off.
+pub spec fn covers_each_failure(network: Network, section: Zone, beyond: [Zone]) -> Bool {
+  (every zone in beyond { can_be_shut_off(network, zone) }) and every id in section.boundary {
+    if network.assets.row(id) is some(valve) {
+      every end in valve.ends {
+        section.junctions.has(end) or any zone in beyond { zone.junctions.has(end) }
+      }
+    }
+  }
+}
+
 // Returns the zones on the far sides of the section's boundary valves. A zone is listed once,
 // however many of those valves lead to it.
 pub fn zones_beyond(network: Network, section: Zone) -> List<Zone> {
+  claim covers_each_failure(network, section, result)
+
   var zones = List<Zone>(), covered = copy section.junctions
-  for id in section.boundary {
-    for end in network.asset(id).ends {
-      if covered.has(end) { continue }
-      zone = zone_around(network, [end])
-      covered.add_all(zone.junctions)
-      zones.push(zone)
+  ends = ends_of(network, section.boundary)
+  for at, end in ends {
+    invariant every earlier in ends[..at] { covered.has(earlier) }
+    invariant every zone in zones { can_be_shut_off(network, zone) }
+    invariant every junction in covered {
+      section.junctions.has(junction) or any zone in zones { zone.junctions.has(junction) }
     }
+
+    if covered.has(end) { continue }
+    zone = zone_around(network, [end])
+    covered.add_all(zone.junctions)
+    zones.push(zone)
   }
 
   zones
+}
+
+fn ends_of(network: Network, assets: [AssetId]) -> List<Junction> {
+  claim every id in assets {
+    if network.assets.row(id) is some(asset) {
+      every end in asset.ends { result.has(end) }
+    }
+  }
+
+  var ends = List<Junction>()
+  for id in assets { ends.append(network.asset(id).ends) }
+
+  ends
 }
 
 // Whether an asset that can't be closed has an end at each of these junctions.
