@@ -1,5 +1,6 @@
 import tasks
 import server/scenarios { Reply, TestClient }
+import ./samples { flood, id_set, network_from, Piece }
 import ./scenes { hire, log_in, report_break, save_assets, send_file, with_server }
 
 with scenarios
@@ -120,4 +121,32 @@ test "a pack that's built during other changes shows one moment" {
       or seen == ("V1 V3", "card1 card3 card2 plan plan2 card0 plan3")
       or seen == ("V1 V3", "card1 card3 card2 plan plan2 card0")
   })
+}
+
+fn ids(assets: [AssetView]) -> Set<Text> { id_set(assets.map(asset => asset.id)) }
+
+fn holds_supply(pieces: [Piece], zone: samples.ModelZone) -> Bool {
+  List
+    .filled_by(pieces.size, at => at)
+    .any(at => pieces[at].is_supply() and zone.inside.has("A{at}"))
+}
+
+test "each valve's fallback says what flooding past that valve would find" (
+  broken: Piece,
+  others: List<Piece>,
+) {
+  pieces = [broken] + others
+  reported = Break { asset: "A0", note: "", reported_at: Moment.epoch() }
+  got = build(State { network: network_from(pieces) }, "id", reported, 0, Moment.epoch())
+  expect got.is_isolated == not holds_supply(pieces, flood(pieces, 0))
+
+  for valve in got.valves {
+    [fallback] =
+      got.fallbacks.filter(it => it.if_fails.has(valve.id)) else panic("not one fallback")
+    expected = flood(pieces, 0, failed: valve.id)
+    passed = id_set(fallback.if_fails)
+    expect ids(got.valves).difference(passed).union(ids(fallback.valves)) == expected.boundary
+    expect ids(got.section).union(passed).union(ids(fallback.section)) == expected.inside
+    expect fallback.is_isolated == not holds_supply(pieces, expected)
+  }
 }
