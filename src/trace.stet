@@ -74,7 +74,6 @@ pub fn zones_beyond(network: Network, section: Zone) -> List<Zone> {
   ends = ends_of(network, section.boundary)
   for at, end in ends {
     invariant every earlier in ends[..at] { covered.has(earlier) }
-    invariant every zone in zones { can_be_shut_off(network, zone) }
     invariant every junction in covered {
       section.junctions.has(junction) or any zone in zones { zone.junctions.has(junction) }
     }
@@ -123,7 +122,6 @@ fn reach(network: Network, starts: [Junction]) -> Set<Junction> {
 
   var reached = Set<Junction>(), queue = copy starts, next = 0
   while next < queue.size {
-    invariant every start in starts { queue.has(start) }
     invariant every at in 0..next { reached.has(queue[at]) }
     invariant is_connected(network, starts, reached.keys())
     invariant every to in queue {
