@@ -24,6 +24,10 @@ data Report is Json { asset: AssetId, note: Note = "" }
 fn report(caller: SignedIn<Text>, request: Request, sent: Report) -> Response {
   database.write(request, caller, (state, tx) => {
     if not state.network.assets.has(sent.asset) { fail views.unknown_asset() }
+
+    // Otherwise another break's pack could tell a crew to rely on a broken valve.
+    _ = state.network.mark_stuck(sent.asset, tx.now)
+
     id = tx.new_id()
     reported = Break { asset: sent.asset, note: sent.note, reported_at: tx.now }
     state.breaks.insert(id, reported)

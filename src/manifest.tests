@@ -150,3 +150,12 @@ test "each valve's fallback says what flooding past that valve would find" (
     expect fallback.is_isolated == not holds_supply(pieces, expected)
   }
 }
+
+test "a pack doesn't rely on a valve that's been reported broken" {
+  with_server(() => {
+    admin = log_in("admin")
+    path = set_up_street(admin)
+    expect report_break(admin, "V2").status() == 201
+    expect listed(admin.get("{path}?allowance=0"), "valves") == "V1 V3"
+  })
+}
