@@ -72,7 +72,13 @@ pub fn build(network: Network, archive: Archive, broken: AssetId, allowance: Siz
       + result.fallback_files.room_left
     == allowance
 
-  // An essential file is left out only if it wouldn't fit even with no fallback files.
+  // A pack is incomplete only if an essential file is left out, and wouldn't fit even with no
+  // fallback files.
+  claim result.is_complete() == result.essential_files.omitted.is_empty()
+  claim every file, _ in result.essential_files.omitted {
+    not result.essential_files.included.has(file)
+  }
+
   claim every _, bytes in result.essential_files.omitted {
     total(result.essential_files.included) + bytes > allowance
   }
