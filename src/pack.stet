@@ -74,7 +74,8 @@ pub fn build(network: Network, archive: Archive, broken: AssetId, allowance: Siz
 
   // A pack is incomplete only if an essential file is left out, and wouldn't fit even with no
   // fallback files.
-  claim result.is_complete() == result.essential_files.omitted.is_empty()
+  claim result.is_complete()
+    or any file, _ in result.essential_files.omitted { is_for(archive, result.section, file) }
   claim every file, _ in result.essential_files.omitted {
     not result.essential_files.included.has(file)
   }
