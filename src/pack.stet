@@ -92,6 +92,11 @@ pub fn build(network: Network, archive: Archive, broken: AssetId, allowance: Siz
   essential = files_for(archive, [broken] + section.assets())
   essential_files = fill(essential, allowance)
 
+  // The first omitted file is the one that shows why the pack is incomplete.
+  prove if essential_files.omitted.keys().first() is some(file) {
+    essential_files.omitted.has(file) and is_for(archive, section, file)
+  }
+
   var if_a_valve_fails = files_for(archive, fallbacks.flat_map(zone => zone.assets()))
   if_a_valve_fails.retain((id, _) => not essential.has(id))
   fallback_files = fill(if_a_valve_fails, essential_files.room_left)
