@@ -3,7 +3,8 @@ import ./allowance { Files, fill, Filling, total }
 import ./archive { Archive, FileId, FileKind }
 import ./network { AssetId, Network }
 import ./trace {
-  can_be_shut_off, covers_each_failure, is_connected, Zone, zone_around, zones_beyond,
+  adds_nothing_needless, lists_only_its_own, can_be_shut_off, covers_each_failure, is_connected,
+  Zone, zone_around, zones_beyond,
 }
 
 // `section` is what the crew shuts off. Each of `fallbacks` is what they'd have to shut off as well
@@ -39,6 +40,10 @@ pub fn build(network: Network, archive: Archive, broken: AssetId, allowance: Siz
     and is_connected(network, asset.ends, result.section.junctions.keys())
   claim can_be_shut_off(network, result.section)
   claim covers_each_failure(network, result.section, result.fallbacks)
+
+  // It lists no asset that's elsewhere, and no fallback that one failed valve wouldn't call for.
+  claim lists_only_its_own(network, result.section)
+  claim adds_nothing_needless(network, result.section, result.fallbacks)
 
   // Every essential file is included, or it's named and the pack is incomplete.
   claim every file: FileId {

@@ -30,6 +30,21 @@ pub spec fn can_be_shut_off(network: Network, zone: Zone) -> Bool {
   is_sealed(network, zone) and every id in zone.boundary { is_working_valve(network, id) }
 }
 
+// Whether the assets inside are wholly in the zone, each valve to close leads out of it, and none
+// is listed twice. So no asset is in both lists either.
+pub spec fn lists_only_its_own(network: Network, zone: Zone) -> Bool {
+  (every id in zone.inside {
+    network.assets.row(id) is some(asset) and asset.ends.all(end => zone.junctions.has(end))
+  })
+    and (every id in zone.boundary {
+      network.assets.row(id) is some(valve)
+        and valve.ends.any(end => zone.junctions.has(end))
+        and valve.ends.any(end => not zone.junctions.has(end))
+    })
+    and zone.inside.all_distinct(id => id)
+    and zone.boundary.all_distinct(id => id)
+}
+
 // Whether each junction is a start, or has an open way to it from an earlier one.
 pub spec fn is_connected(network: Network, starts: [Junction], junctions: [Junction]) -> Bool {
   every at, junction in junctions {
@@ -44,6 +59,8 @@ pub fn zone_around(network: Network, starts: [Junction]) -> Zone {
   claim is_connected(network, starts, result.junctions.keys())
   claim is_sealed(network, result)
   claim every id in result.boundary { is_working_valve(network, id) }
+  claim lists_only_its_own(network, result)
+  claim every id in result.boundary { not result.inside.has(id) }
 
   junctions = reach(network, starts)
   var inside = List<AssetId>(), boundary = List<AssetId>()
@@ -65,10 +82,37 @@ pub spec fn covers_each_failure(network: Network, section: Zone, beyond: [Zone])
   }
 }
 
+// Whether the zone is just what water would reach from the far end of one of the section's valves.
+pub spec fn lies_beyond(network: Network, section: Zone, zone: Zone) -> Bool {
+  any id in section.boundary {
+    network.assets.row(id) is some(valve) and any end in valve.ends {
+      zone.junctions.has(end) and is_connected(network, [end], zone.junctions.keys())
+    }
+  }
+}
+
+pub spec fn are_apart(one: Zone, other: Zone) -> Bool {
+  every junction in one.junctions { not other.junctions.has(junction) }
+}
+
+// Whether each of these zones is behind one of the section's valves, and no junction is in two.
+pub spec fn adds_nothing_needless(network: Network, section: Zone, beyond: [Zone]) -> Bool {
+  (every zone in beyond {
+    lies_beyond(network, section, zone)
+      and are_apart(zone, section)
+      and lists_only_its_own(network, zone)
+  })
+    and every at in 0..beyond.size {
+      every earlier in 0..at { are_apart(beyond[at], beyond[earlier]) }
+    }
+}
+
 // Returns the zones on the far sides of the section's boundary valves. A zone is listed once,
 // however many of those valves lead to it.
 pub fn zones_beyond(network: Network, section: Zone) -> List<Zone> {
+  proved require can_be_shut_off(network, section)
   claim covers_each_failure(network, section, result)
+  claim adds_nothing_needless(network, section, result)
 
   var zones = List<Zone>(), covered = copy section.junctions
   ends = ends_of(network, section.boundary)
@@ -78,8 +122,21 @@ pub fn zones_beyond(network: Network, section: Zone) -> List<Zone> {
       section.junctions.has(junction) or any zone in zones { zone.junctions.has(junction) }
     }
 
+    invariant every junction in section.junctions { covered.has(junction) }
+    invariant every zone in zones {
+      can_be_shut_off(network, zone) and every junction in zone.junctions { covered.has(junction) }
+    }
+
+    invariant adds_nothing_needless(network, section, zones)
+
     if covered.has(end) { continue }
     zone = zone_around(network, [end])
+    prove lies_beyond(network, section, zone)
+    prove are_apart(zone, section) by { stays_out(network, section, [end], zone.junctions.keys()) }
+    prove every other in zones { are_apart(zone, other) } by {
+      stays_out(network, other, [end], zone.junctions.keys())
+    }
+
     covered.add_all(zone.junctions)
     zones.push(zone)
   }
@@ -87,7 +144,22 @@ pub fn zones_beyond(network: Network, section: Zone) -> List<Zone> {
   zones
 }
 
+// Water that starts outside a zone that's been shut off never gets into it.
+proof fn stays_out(network: Network, zone: Zone, starts: [Junction], wet: [Junction]) {
+  require can_be_shut_off(network, zone), is_connected(network, starts, wet)
+  require every start in starts { not zone.junctions.has(start) }
+  claim every junction in wet { not zone.junctions.has(junction) }
+
+  if wet.size > 0 { stays_out(network, zone, starts, wet[..wet.size - 1]) }
+}
+
 fn ends_of(network: Network, assets: [AssetId]) -> List<Junction> {
+  claim every end in result {
+    any id in assets {
+      network.assets.row(id) is some(asset) and asset.ends.has(end)
+    }
+  }
+
   claim every id in assets {
     if network.assets.row(id) is some(asset) {
       every end in asset.ends { result.has(end) }
