@@ -1,5 +1,5 @@
 // Choosing what goes in a crew's pack.
-import ./allowance { Files, fill, Filling, total }
+import ./allowance { accounts_for, Files, fill, Filling, total }
 import ./archive { Archive, FileId, FileKind }
 import ./network { AssetId, Network }
 import ./trace {
@@ -31,6 +31,13 @@ spec fn has_true_sizes(archive: Archive, files: Files) -> Bool {
   every id, bytes in files { archive.documents.row(id)?.contents.blob.size == bytes }
 }
 
+// Whether each file has its true size, and isn't both included and omitted.
+spec fn is_truthful(archive: Archive, filling: Filling) -> Bool {
+  has_true_sizes(archive, filling.included)
+    and has_true_sizes(archive, filling.omitted)
+    and every file, _ in filling.omitted { not filling.included.has(file) }
+}
+
 // A broken valve can't hold water back, so the trace starts from both ends of whatever is broken.
 pub fn build(network: Network, archive: Archive, broken: AssetId, allowance: Size) -> Pack {
   // The section has the break in it, goes no further than water can, and is shut off by valves that
@@ -58,11 +65,11 @@ pub fn build(network: Network, archive: Archive, broken: AssetId, allowance: Siz
     if result.essential_files.lists(file) { is_for(archive, result.section, file) }
   }
 
-  // Every fallback file is included or named.
+  // Every other file for a fallback is included or named, and no more than those.
   claim every file: FileId {
-    if result.fallbacks.any(zone => is_for(archive, zone, file)) {
-      result.essential_files.lists(file) or result.fallback_files.lists(file)
-    }
+    result.fallback_files.lists(file)
+      == (result.fallbacks.any(zone => is_for(archive, zone, file))
+        and not is_for(archive, result.section, file))
   }
 
   // Each file is counted once, at its true size, and they fit.
@@ -70,8 +77,7 @@ pub fn build(network: Network, archive: Archive, broken: AssetId, allowance: Siz
     not (result.essential_files.lists(file) and result.fallback_files.lists(file))
   }
 
-  claim has_true_sizes(archive, result.essential_files.included)
-    and has_true_sizes(archive, result.fallback_files.included)
+  claim is_truthful(archive, result.essential_files) and is_truthful(archive, result.fallback_files)
   claim total(result.essential_files.included)
       + total(result.fallback_files.included)
       + result.fallback_files.room_left
@@ -81,15 +87,12 @@ pub fn build(network: Network, archive: Archive, broken: AssetId, allowance: Siz
   // fallback files.
   claim result.is_complete()
     or any file, _ in result.essential_files.omitted { is_for(archive, result.section, file) }
-  claim every file, _ in result.essential_files.omitted {
-    not result.essential_files.included.has(file)
-  }
-
   claim every _, bytes in result.essential_files.omitted {
     total(result.essential_files.included) + bytes > allowance
   }
 
-  claim has_true_sizes(archive, result.essential_files.omitted)
+  // A fallback file is left out only if it wouldn't fit in the room that's left.
+  claim every _, bytes in result.fallback_files.omitted { bytes > result.fallback_files.room_left }
 
   section = zone_around(network, network.asset(broken).ends)
   fallbacks = zones_beyond(network, section)
@@ -104,9 +107,22 @@ pub fn build(network: Network, archive: Archive, broken: AssetId, allowance: Siz
 
   var if_a_valve_fails = files_for(archive, fallbacks.flat_map(zone => zone.assets()))
   if_a_valve_fails.retain((id, _) => not essential.has(id))
+  prove has_true_sizes(archive, if_a_valve_fails)
+  prove every file: FileId {
+    if_a_valve_fails.has(file)
+      == (fallbacks.any(zone => is_for(archive, zone, file)) and not is_for(archive, section, file))
+  }
+
   fallback_files = fill(if_a_valve_fails, essential_files.room_left)
+  proof keeps_sizes(archive, essential, essential_files)
+  proof keeps_sizes(archive, if_a_valve_fails, fallback_files)
 
   Pack { section, fallbacks, essential_files, fallback_files }
+}
+
+proof fn keeps_sizes(archive: Archive, wanted: Files, filling: Filling) {
+  require has_true_sizes(archive, wanted), accounts_for(filling, wanted)
+  claim is_truthful(archive, filling)
 }
 
 // Returns the files that are linked to these assets, by kind, and then in the order of the assets.
