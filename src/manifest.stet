@@ -1,11 +1,13 @@
 // A pack as the tablet gets it. It has all that a crew needs to make sense of its files offline.
+part promises, proofs/manifest
+
 import json { Json }
 import ./allowance { Files }
 import ./archive { FileId, FileKind, FileName }
-import ./network { AssetId }
+import ./network { AssetId, Junction, Network }
 import ./pack { Pack }
 import ./state { Break, State }
-import ./trace { Zone }
+import ./trace { can_be_shut_off, is_connected, is_within, lists_only_its_own, stays_in, Zone }
 import ./views { asset_view, AssetView, break_view, BreakView }
 
 // `files` is in the order to download them. `is_isolated` is false if the section has a supply in
@@ -38,12 +40,29 @@ pub type Need = essential | fallback
 pub data Entry { id: FileId, name: FileName, kind: FileKind, bytes: Size, need: Need }
 
 pub fn build(state: State, id: Str, reported: Break, allowance: Size, now: Moment) -> Manifest {
+  // It's for this break, and shows each asset once, as the records have it.
+  claim result.reported.id == id and result.reported.asset == reported.asset
+  claim are_true(state, result.section) and are_true(state, result.valves)
+  claim every valve in result.valves { not names(result.section, valve.id) }
+
+  // Closing its valves, none of which is stuck, shuts off the break and as little else as can be.
+  claim names(result.section, reported.asset)
+  claim has_no_way_out(state.network, result.section, result.valves)
+  claim all_lead_out(result.section, result.valves)
+  claim is_smallest(state.network, reported.asset, result.section)
+  claim result.is_isolated == has_no_supply(result.section)
+
+  // A crew that's told the break is isolated never digs into a main that's still being fed.
+  claim if result.is_isolated {
+    cuts_every_route(state.network, reported.asset, result.valves)
+  }
+
   chosen = pack.build(state.network, state.archive, reported.asset, allowance)
   Pack { section, essential_files, fallback_files, .. } = chosen
   is_isolated = not has_supply(state, section)
   first_valves = Set.of(section.boundary)
 
-  Manifest {
+  manifest = Manifest {
     reported: break_view(id, reported),
     built_at: now,
     allowance_bytes: allowance,
@@ -67,9 +86,15 @@ pub fn build(state: State, id: Str, reported: Break, allowance: Size, now: Momen
     omitted: entries(state, essential_files.omitted, :essential)
       + entries(state, fallback_files.omitted, :fallback),
   }
+
+  proof section_is_shown(state, reported.asset, section, manifest.section, manifest.valves)
+  proof routes_are_cut(state, reported.asset, manifest.section, manifest.valves)
+  manifest
 }
 
 fn has_supply(state: State, zone: Zone) -> Bool {
+  claim result == any id in zone.inside { state.network.assets.row(id)?.kind == :supply }
+
   zone.inside.any(id => state.network.asset(id).kind == :supply)
 }
 
@@ -78,6 +103,8 @@ fn has_every_file(state: State, chosen: Pack, assets: [AssetId]) -> Bool {
 }
 
 fn views_of(state: State, assets: [AssetId]) -> List<AssetView> {
+  claim are_views_of(state, result, assets)
+
   assets.map(id => asset_view(state, id, state.network.asset(id)))
 }
 

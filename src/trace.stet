@@ -30,12 +30,14 @@ pub spec fn can_be_shut_off(network: Network, zone: Zone) -> Bool {
   is_sealed(network, zone) and every id in zone.boundary { is_working_valve(network, id) }
 }
 
+pub spec fn is_within(network: Network, id: AssetId, zone: Zone) -> Bool {
+  network.assets.row(id) is some(asset) and asset.ends.all(end => zone.junctions.has(end))
+}
+
 // Whether the assets inside are wholly in the zone, each valve to close leads out of it, and none
 // is listed twice. So no asset is in both lists either.
 pub spec fn lists_only_its_own(network: Network, zone: Zone) -> Bool {
-  (every id in zone.inside {
-    network.assets.row(id) is some(asset) and asset.ends.all(end => zone.junctions.has(end))
-  })
+  (every id in zone.inside { is_within(network, id, zone) })
     and (every id in zone.boundary {
       network.assets.row(id) is some(valve)
         and valve.ends.any(end => zone.junctions.has(end))
@@ -151,6 +153,15 @@ proof fn stays_out(network: Network, zone: Zone, starts: [Junction], wet: [Junct
   claim every junction in wet { not zone.junctions.has(junction) }
 
   if wet.size > 0 { stays_out(network, zone, starts, wet[..wet.size - 1]) }
+}
+
+// Nor does water that starts inside one ever get out.
+pub proof fn stays_in(network: Network, zone: Zone, starts: [Junction], wet: [Junction]) {
+  require can_be_shut_off(network, zone), is_connected(network, starts, wet)
+  require every start in starts { zone.junctions.has(start) }
+  claim every junction in wet { zone.junctions.has(junction) }
+
+  if wet.size > 0 { stays_in(network, zone, starts, wet[..wet.size - 1]) }
 }
 
 fn ends_of(network: Network, assets: [AssetId]) -> List<Junction> {

@@ -20,7 +20,19 @@ pub data AssetView is Json {
   files: List<FileId>,
 }
 
+// Whether the view is of an asset in the network, and agrees with the records in every field.
+pub spec fn AssetView.is_true(self, state: State) -> Bool {
+  state.network.assets.row(@id) is some(asset)
+    and @kind == asset.kind
+    and @ends == asset.ends
+    and @stuck_since == state.network.stuck_since.row(@id)
+    and every file: FileId { @files.has(file) == state.archive.is_linked(@id, file) }
+}
+
 pub fn asset_view(state: State, id: AssetId, asset: Asset) -> AssetView {
+  claim result.id == id
+  claim if state.network.assets.row(id) == some(asset) { result.is_true(state) }
+
   AssetView {
     id,
     kind: asset.kind,
