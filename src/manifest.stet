@@ -2,7 +2,7 @@
 part promises, proofs/manifest
 
 import json { Json }
-import ./allowance { Files }
+import ./allowance { Files, total }
 import ./archive { FileId, FileKind, FileName }
 import ./network { AssetId, Junction, Network }
 import ./pack { Pack }
@@ -57,6 +57,33 @@ pub fn build(state: State, id: Str, reported: Break, allowance: Size, now: Momen
     cuts_every_route(state.network, reported.asset, result.valves)
   }
 
+  // Every file for the section and its valves is included, or it's named and the pack is
+  // incomplete.
+  claim every file: FileId {
+    if result.is_essential(state, file) {
+      has_file(result.files, file) or (has_file(result.omitted, file) and not result.is_complete)
+    }
+  }
+
+  claim result.is_complete or any entry in result.omitted { entry.need == :essential }
+
+  // Each file is listed once, as the records have it, and is called essential only if it is.
+  claim (result.files + result.omitted).all_distinct(entry => entry.id)
+  claim every entry in result.files + result.omitted {
+    entry.is_true(state) and (entry.need == :essential) == result.is_essential(state, entry.id)
+  }
+
+  // What the tablet downloads fits in its allowance.
+  claim result.used_bytes == result.files.sum(entry => entry.bytes)
+  claim result.used_bytes <= allowance and result.allowance_bytes == allowance
+
+  // No omitted file would fit, and no essential one would even if the fallback files were taken
+  // out.
+  claim every entry in result.omitted { result.used_bytes + entry.bytes > allowance }
+  claim every entry in result.omitted {
+    if entry.need == :essential { essential_bytes(result.files) + entry.bytes > allowance }
+  }
+
   chosen = pack.build(state.network, state.archive, reported.asset, allowance)
   Pack { section, essential_files, fallback_files, .. } = chosen
   is_isolated = not has_supply(state, section)
@@ -81,14 +108,14 @@ pub fn build(state: State, id: Str, reported: Break, allowance: Size, now: Momen
         valves: views_of(state, next_valves),
       }
     }),
-    files: entries(state, essential_files.included, :essential)
-      + entries(state, fallback_files.included, :fallback),
-    omitted: entries(state, essential_files.omitted, :essential)
-      + entries(state, fallback_files.omitted, :fallback),
+    files: listing(state, essential_files.included, fallback_files.included),
+    omitted: listing(state, essential_files.omitted, fallback_files.omitted),
   }
 
   proof section_is_shown(state, reported.asset, section, manifest.section, manifest.valves)
   proof routes_are_cut(state, reported.asset, manifest.section, manifest.valves)
+  proof files_match(state, section, manifest.section, manifest.valves)
+  proof joins_distinct(manifest.files, manifest.omitted)
   manifest
 }
 
@@ -108,7 +135,35 @@ fn views_of(state: State, assets: [AssetId]) -> List<AssetView> {
   assets.map(id => asset_view(state, id, state.network.asset(id)))
 }
 
+fn listing(state: State, essential: Files, fallback: Files) -> List<Entry> {
+  proved require pack.has_true_sizes(state.archive, essential)
+    and pack.has_true_sizes(state.archive, fallback)
+  proved require every file, _ in fallback { not essential.has(file) }
+  claim every file: FileId {
+    has_file(result, file) == (essential.has(file) or fallback.has(file))
+  }
+
+  claim every entry in result {
+    entry.is_true(state) and match entry.need {
+      :essential => essential.get(entry.id) == some(entry.bytes)
+      :fallback => fallback.get(entry.id) == some(entry.bytes)
+    }
+  }
+
+  claim result.all_distinct(entry => entry.id)
+  claim result.sum(entry => entry.bytes) == total(essential) + total(fallback)
+  claim essential_bytes(result) == total(essential)
+
+  (first, second) = (entries(state, essential, :essential), entries(state, fallback, :fallback))
+  proof entries_match(state, first, essential, :essential)
+  proof entries_match(state, second, fallback, :fallback)
+  proof joins_distinct(first, second)
+  first + second
+}
+
 fn entries(state: State, files: Files, need: Need) -> List<Entry> {
+  claim are_entries_for(state, result, files, need)
+
   files.map((id, bytes) => {
     document = state.archive.document(id)
     Entry { id, name: document.name, kind: document.kind, bytes, need }

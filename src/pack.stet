@@ -22,12 +22,12 @@ pub fn Pack.includes(self, file: FileId) -> Bool {
   @essential_files.included.has(file) or @fallback_files.included.has(file)
 }
 
-spec fn is_for(archive: Archive, zone: Zone, file: FileId) -> Bool {
+pub spec fn is_for(archive: Archive, zone: Zone, file: FileId) -> Bool {
   (any asset in zone.inside { archive.is_linked(asset, file) })
     or any asset in zone.boundary { archive.is_linked(asset, file) }
 }
 
-spec fn has_true_sizes(archive: Archive, files: Files) -> Bool {
+pub spec fn has_true_sizes(archive: Archive, files: Files) -> Bool {
   every id, bytes in files { archive.documents.row(id)?.contents.blob.size == bytes }
 }
 

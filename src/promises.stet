@@ -70,3 +70,26 @@ spec fn is_chain(network: Network, route: [AssetId]) -> Bool {
       and any end in one.ends { next.ends.has(end) }
   }
 }
+
+spec fn has_file(entries: [Entry], file: FileId) -> Bool {
+  any entry in entries { entry.id == file }
+}
+
+spec fn is_for_any(state: State, assets: [AssetView], file: FileId) -> Bool {
+  any asset in assets { state.archive.is_linked(asset.id, file) }
+}
+
+spec fn Manifest.is_essential(self, state: State, file: FileId) -> Bool {
+  is_for_any(state, @section, file) or is_for_any(state, @valves, file)
+}
+
+spec fn Entry.is_true(self, state: State) -> Bool {
+  state.archive.documents.row(@id) is some(document)
+    and @name == document.name
+    and @kind == document.kind
+    and @bytes == document.contents.blob.size
+}
+
+spec fn essential_bytes(entries: [Entry]) -> Int {
+  entries.sum(entry => if entry.need == :essential { entry.bytes } else { 0 })
+}

@@ -84,3 +84,40 @@ proof fn chain_is_cut(state: State, section: [AssetView], valves: [AssetView], r
     chain_is_cut(state, section, valves, route[..route.size - 1])
   }
 }
+
+proof fn files_match(state: State, zone: Zone, section: [AssetView], valves: [AssetView]) {
+  require are_views_of(state, section, zone.inside), are_views_of(state, valves, zone.boundary)
+  claim every file: FileId {
+    pack.is_for(state.archive, zone, file)
+      == (is_for_any(state, section, file) or is_for_any(state, valves, file))
+  }
+}
+
+spec fn are_entries_for(state: State, listed: [Entry], files: Files, need: Need) -> Bool {
+  listed.size == files.size and every at, entry in listed {
+    entry.id == files.entry_list()[at].key
+      and entry.bytes == files.entry_list()[at].value
+      and entry.need == need
+      and state.archive.documents.row(entry.id) is some(document)
+      and entry.name == document.name
+      and entry.kind == document.kind
+  }
+}
+
+proof fn entries_match(state: State, listed: [Entry], files: Files, need: Need) {
+  require are_entries_for(state, listed, files, need), pack.has_true_sizes(state.archive, files)
+  claim every file: FileId { has_file(listed, file) == files.has(file) }
+  claim every entry in listed {
+    entry.is_true(state) and entry.need == need and files.get(entry.id) == some(entry.bytes)
+  }
+
+  claim listed.all_distinct(entry => entry.id)
+  claim listed.sum(entry => entry.bytes) == total(files)
+  claim essential_bytes(listed) == if need == :essential { total(files) } else { 0 }
+}
+
+proof fn joins_distinct(first: [Entry], second: [Entry]) {
+  require first.all_distinct(entry => entry.id), second.all_distinct(entry => entry.id)
+  require every entry in second { not has_file(first, entry.id) }
+  claim (first + second).all_distinct(entry => entry.id)
+}
