@@ -1,5 +1,5 @@
 // A pack as the tablet gets it. It has all that a crew needs to make sense of its files offline.
-part promises, proofs/manifest
+part promises, proofs/manifest, proofs/fallbacks
 
 import json { Json }
 import ./allowance { Files, total }
@@ -7,7 +7,10 @@ import ./archive { FileId, FileKind, FileName }
 import ./network { AssetId, Junction, Network }
 import ./pack { Pack }
 import ./state { Break, State }
-import ./trace { can_be_shut_off, is_connected, is_within, lists_only_its_own, stays_in, Zone }
+import ./trace {
+  adds_nothing_needless, are_apart, covers_each_failure, lies_beyond, stays_out, can_be_shut_off,
+  is_connected, is_within, lists_only_its_own, stays_in, Zone,
+}
 import ./views { asset_view, AssetView, break_view, BreakView }
 
 // `files` is in the order to download them. `is_isolated` is false if the section has a supply in
@@ -49,7 +52,7 @@ pub fn build(state: State, id: Str, reported: Break, allowance: Size, now: Momen
   claim names(result.section, reported.asset)
   claim has_no_way_out(state.network, result.section, result.valves)
   claim all_lead_out(result.section, result.valves)
-  claim is_smallest(state.network, reported.asset, result.section)
+  claim is_smallest(state.network, [reported.asset], result.section)
   claim result.is_isolated == has_no_supply(result.section)
 
   // A crew that's told the break is isolated never digs into a main that's still being fed.
@@ -84,6 +87,26 @@ pub fn build(state: State, id: Str, reported: Break, allowance: Size, now: Momen
     if entry.need == :essential { essential_bytes(result.files) + entry.bytes > allowance }
   }
 
+  // Each valve has one fallback, which shuts off the break if that valve fails.
+  claim every valve in result.valves { has_one_fallback(result.fallbacks, valve.id) }
+  claim every fallback in result.fallbacks {
+    result.is_extended_by(state, fallback) and result.is_backed_up_by(state.network, fallback)
+  }
+
+  // Besides the essential files, just the fallbacks' are listed. Each says if its own are all
+  // there.
+  claim every file: FileId {
+    (has_file(result.files, file) or has_file(result.omitted, file))
+      == (result.is_essential(state, file)
+        or any fallback in result.fallbacks { fallback.needs(state, file) })
+  }
+
+  claim every fallback in result.fallbacks {
+    fallback.is_complete == every file: FileId {
+      if fallback.needs(state, file) { has_file(result.files, file) }
+    }
+  }
+
   chosen = pack.build(state.network, state.archive, reported.asset, allowance)
   Pack { section, essential_files, fallback_files, .. } = chosen
   is_isolated = not has_supply(state, section)
@@ -99,14 +122,7 @@ pub fn build(state: State, id: Str, reported: Break, allowance: Size, now: Momen
     section: views_of(state, section.inside),
     valves: views_of(state, section.boundary),
     fallbacks: chosen.fallbacks.map(zone => {
-      next_valves = zone.boundary.filter(valve => not first_valves.has(valve))
-      Fallback {
-        if_fails: zone.boundary.filter(valve => first_valves.has(valve)),
-        is_complete: has_every_file(state, chosen, zone.inside + next_valves),
-        is_isolated: is_isolated and not has_supply(state, zone),
-        section: views_of(state, zone.inside),
-        valves: views_of(state, next_valves),
-      }
+      fallback_for(state, chosen, zone, first_valves, is_isolated)
     }),
     files: listing(state, essential_files.included, fallback_files.included),
     omitted: listing(state, essential_files.omitted, fallback_files.omitted),
@@ -116,16 +132,46 @@ pub fn build(state: State, id: Str, reported: Break, allowance: Size, now: Momen
   proof routes_are_cut(state, reported.asset, manifest.section, manifest.valves)
   proof files_match(state, section, manifest.section, manifest.valves)
   proof joins_distinct(manifest.files, manifest.omitted)
+  proof fallbacks_are_shown(state, chosen, manifest)
   manifest
 }
 
+// The section's valves and whether it's isolated are passed in, since there may be thousands of
+// fallbacks.
+fn fallback_for(
+  state: State,
+  chosen: Pack,
+  zone: Zone,
+  first_valves: Set<AssetId>,
+  is_section_isolated: Bool,
+) -> Fallback {
+  proved require every id: AssetId { first_valves.has(id) == chosen.section.boundary.has(id) }
+  proved require is_section_isolated == not holds_supply(state.network, chosen.section)
+  claim describes(state, chosen, zone, result)
+
+  next_valves = zone.boundary.filter(valve => not first_valves.has(valve))
+  Fallback {
+    if_fails: zone.boundary.filter(valve => first_valves.has(valve)),
+    is_complete: has_every_file(state, chosen, zone.inside + next_valves),
+    is_isolated: is_section_isolated and not has_supply(state, zone),
+    section: views_of(state, zone.inside),
+    valves: views_of(state, next_valves),
+  }
+}
+
 fn has_supply(state: State, zone: Zone) -> Bool {
-  claim result == any id in zone.inside { state.network.assets.row(id)?.kind == :supply }
+  claim result == holds_supply(state.network, zone)
 
   zone.inside.any(id => state.network.asset(id).kind == :supply)
 }
 
 fn has_every_file(state: State, chosen: Pack, assets: [AssetId]) -> Bool {
+  claim result == every asset in assets {
+    every file: FileId {
+      if state.archive.is_linked(asset, file) { chosen.includes(file) }
+    }
+  }
+
   assets.all(asset => state.archive.files_of(asset).all(file => chosen.includes(file)))
 }
 

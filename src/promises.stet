@@ -33,11 +33,11 @@ spec fn all_lead_out(section: [AssetView], valves: [AssetView]) -> Bool {
   }
 }
 
-// Whether the section is within every region that has the break in it and that working valves can
+// Whether the section is within every region that has the leaks in it and that working valves can
 // shut off. So the trace never goes past a valve that it should have stopped at.
-spec fn is_smallest(network: Network, broken: AssetId, section: [AssetView]) -> Bool {
+spec fn is_smallest(network: Network, leaks: [AssetId], section: [AssetView]) -> Bool {
   every region: Zone {
-    if can_be_shut_off(network, region) and is_within(network, broken, region) {
+    if can_be_shut_off(network, region) and every id in leaks { is_within(network, id, region) } {
       every asset in section { is_within(network, asset.id, region) }
     }
   }
@@ -92,4 +92,52 @@ spec fn Entry.is_true(self, state: State) -> Bool {
 
 spec fn essential_bytes(entries: [Entry]) -> Int {
   entries.sum(entry => if entry.need == :essential { entry.bytes } else { 0 })
+}
+
+// What the water reaches once the crew has turned to this fallback, and the valves that they close.
+spec fn Manifest.section_after(self, fallback: Fallback) -> [AssetView] {
+  @section + @valves.filter(valve => fallback.if_fails.has(valve.id)) + fallback.section
+}
+
+spec fn Manifest.valves_after(self, fallback: Fallback) -> [AssetView] {
+  @valves.filter(valve => not fallback.if_fails.has(valve.id)) + fallback.valves
+}
+
+spec fn Fallback.needs(self, state: State, file: FileId) -> Bool {
+  is_for_any(state, @section, file) or is_for_any(state, @valves, file)
+}
+
+// Whether the fallback is for some of the pack's valves, and its own assets are new to the crew.
+spec fn Manifest.is_extended_by(self, state: State, fallback: Fallback) -> Bool {
+  fallback.if_fails.size > 0
+    and fallback.if_fails.all_distinct(id => id)
+    and (every id in fallback.if_fails { names(@valves, id) })
+    and are_true(state, fallback.section)
+    and are_true(state, fallback.valves)
+    and every id: AssetId {
+      if names(fallback.section, id) or names(fallback.valves, id) {
+        not names(@section, id) and not names(@valves, id)
+      }
+    }
+}
+
+// Whether the fallback keeps the promises that the pack's own valves did, whichever of `if_fails`
+// it was that failed.
+spec fn Manifest.is_backed_up_by(self, network: Network, fallback: Fallback) -> Bool {
+  (section, valves) = (@section_after(fallback), @valves_after(fallback))
+  has_no_way_out(network, section, valves)
+    and all_lead_out(section, valves)
+    and (every failed in fallback.if_fails {
+      is_smallest(network, [@reported.asset, failed], section)
+    })
+    and fallback.is_isolated == has_no_supply(section)
+    and if fallback.is_isolated { cuts_every_route(network, @reported.asset, valves) }
+}
+
+spec fn has_one_fallback(fallbacks: [Fallback], valve: AssetId) -> Bool {
+  (any fallback in fallbacks { fallback.if_fails.has(valve) }) and every at, fallback in fallbacks {
+    every earlier in 0..at {
+      not (fallback.if_fails.has(valve) and fallbacks[earlier].if_fails.has(valve))
+    }
+  }
 }

@@ -147,7 +147,7 @@ pub fn zones_beyond(network: Network, section: Zone) -> List<Zone> {
 }
 
 // Water that starts outside a zone that's been shut off never gets into it.
-proof fn stays_out(network: Network, zone: Zone, starts: [Junction], wet: [Junction]) {
+pub proof fn stays_out(network: Network, zone: Zone, starts: [Junction], wet: [Junction]) {
   require can_be_shut_off(network, zone), is_connected(network, starts, wet)
   require every start in starts { not zone.junctions.has(start) }
   claim every junction in wet { not zone.junctions.has(junction) }

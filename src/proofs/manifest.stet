@@ -37,7 +37,7 @@ proof fn section_is_shown(
   claim names(section, broken)
   claim has_no_way_out(state.network, section, valves)
   claim all_lead_out(section, valves)
-  claim is_smallest(state.network, broken, section)
+  claim is_smallest(state.network, [broken], section)
 
   views_match(state, section, zone.inside)
   views_match(state, valves, zone.boundary)
@@ -54,6 +54,7 @@ proof fn section_is_shown(
 proof fn region_holds_zone(network: Network, broken: AssetId, zone: Zone, region: Zone) {
   require is_traced(network, broken, zone)
   require can_be_shut_off(network, region), is_within(network, broken, region)
+  claim every junction in zone.junctions { region.junctions.has(junction) }
   claim every id in zone.inside { is_within(network, id, region) }
 
   if network.assets.row(broken) is some(asset) {
@@ -62,7 +63,8 @@ proof fn region_holds_zone(network: Network, broken: AssetId, zone: Zone, region
 }
 
 proof fn routes_are_cut(state: State, broken: AssetId, section: [AssetView], valves: [AssetView]) {
-  require has_no_way_out(state.network, section, valves), are_true(state, section)
+  require has_no_way_out(state.network, section, valves),
+    every asset in section { asset.is_true(state) }
   require names(section, broken)
   claim if has_no_supply(section) { cuts_every_route(state.network, broken, valves) }
 
@@ -76,7 +78,8 @@ proof fn routes_are_cut(state: State, broken: AssetId, section: [AssetView], val
 }
 
 proof fn chain_is_cut(state: State, section: [AssetView], valves: [AssetView], route: [AssetId]) {
-  require has_no_way_out(state.network, section, valves), are_true(state, section)
+  require has_no_way_out(state.network, section, valves),
+    every asset in section { asset.is_true(state) }
   require is_chain(state.network, route), route.size > 0, names(section, route[0])
   claim names(section, route[route.size - 1]) or any id in route { names(valves, id) }
 
