@@ -1,6 +1,6 @@
 import tasks
 import server/scenarios { Reply, TestClient }
-import ./samples { flood, id_set, network_from, Piece }
+import ./samples { archive_from, distances, flood, id_set, linked_to, network_from, Paper, Piece }
 import ./scenes { hire, log_in, report_break, save_assets, send_file, with_server }
 
 with scenarios
@@ -158,4 +158,108 @@ test "a pack doesn't rely on a valve that's been reported broken" {
     expect report_break(admin, "V2").status() == 201
     expect listed(admin.get("{path}?allowance=0"), "valves") == "V1 V3"
   })
+}
+
+// Many more pieces than places would nearly always make one section, with no valves to close.
+type FewPieces = List<Piece> where it.size <= 10
+type FewPapers = List<Paper> where it.size <= 12
+
+// The manifest for a break on the first piece.
+fn manifest_of(pieces: [Piece], papers: [Paper], allowance: Size) -> Manifest {
+  state = State { network: network_from(pieces), archive: archive_from(papers, pieces.size) }
+  reported = Break { asset: "A0", note: "", reported_at: Moment.epoch() }
+  build(state, "id", reported, allowance, Moment.epoch())
+}
+
+// Generated papers tend to be shared, which hides the part that any one asset plays.
+fn a_paper_each(pieces: [Piece]) -> List<Paper> {
+  List.filled_by(pieces.size, at => Paper { kind: :pipe_drawing, padding: 0, pieces: [u8(at)] })
+}
+
+fn file_names(entries: [Entry]) -> List<Text> { entries.map(entry => "{entry.name}") }
+
+// Ranks the files in NOTES.md's order, with the lowest first. It leaves some ties open.
+fn model_ranks(pieces: [Piece], papers: [Paper]) -> Map<Text, (Bool, Int, Int)> {
+  (section, steps) = (flood(pieces, 0), distances(pieces))
+  var places = Map<Text, Int>()
+  for at, piece in pieces {
+    if at == 0 {
+      places["A0"] = 0
+    } else if section.boundary.has("A{at}") {
+      places["A{at}"] = 1
+    } else if section.inside.has("A{at}") {
+      places["A{at}"] = 2 + min(steps[piece.from], steps[piece.to])
+    }
+  }
+
+  var ranks = Map<Text, (Bool, Int, Int)>()
+  for at, paper in papers {
+    kind = [FileKind.valve_card, :pipe_drawing, :site_photo].find(paper.kind) else panic("a kind")
+    best_place = paper.assets(pieces.size).filter_map(asset => places.get(asset)).min()
+    ranks["F{at}"] = (best_place is none, kind, best_place else 0)
+  }
+
+  ranks
+}
+
+fn expect_in_order(pieces: [Piece], papers: [Paper]) {
+  ranks = model_ranks(pieces, papers)
+  everything = manifest_of(pieces, papers, papers.sum(paper => paper.bytes()))
+  expect everything.omitted.is_empty()
+  expect file_names(everything.files).map(name => ranks[name]).is_sorted()
+}
+
+test "files go by need, by kind, and then from the break outward" (
+  broken: Piece,
+  others: FewPieces,
+  papers: FewPapers,
+) {
+  pieces = [broken] + others
+  expect_in_order(pieces, papers)
+  expect_in_order(pieces, a_paper_each(pieces))
+}
+
+// Goes down the whole pack's list, and takes each file that still fits.
+fn take_in_turn(wanted: [Entry], allowance: Size) -> (List<Entry>, List<Entry>) {
+  var taken = List<Entry>(), left_out = List<Entry>()
+  for entry in wanted {
+    fits = taken.sum(other => other.bytes) + entry.bytes <= allowance
+    if fits { taken.push(entry) } else { left_out.push(entry) }
+  }
+
+  (taken, left_out)
+}
+
+fn expect_last_files_lost(pieces: [Piece], papers: [Paper]) {
+  section = flood(pieces, 0)
+  essential = linked_to(section.assets(), papers, pieces.size)
+  wanted = manifest_of(pieces, papers, papers.sum(paper => paper.bytes())).files
+  expect Set.of(file_names(wanted.filter(entry => entry.need == :essential))) == essential
+
+  // Each allowance just fits one more file, or just fails to.
+  for count in 1..=wanted.size {
+    for spare in [-1, 0] {
+      allowance = wanted[..count].sum(entry => entry.bytes) + spare
+      got = manifest_of(pieces, papers, allowance)
+      expect (got.files, got.omitted) == take_in_turn(wanted, allowance)
+      expect got.used_bytes == got.files.sum(entry => entry.bytes)
+
+      held = Set.of(file_names(got.files))
+      expect got.is_complete == held.has_all(essential)
+      for fallback in got.fallbacks {
+        own = flood(pieces, 0, failed: fallback.if_fails[0]).assets().difference(section.assets())
+        expect fallback.is_complete == held.has_all(linked_to(own, papers, pieces.size))
+      }
+    }
+  }
+}
+
+test "a small tablet loses the last files, and its manifest says what that costs" (
+  broken: Piece,
+  others: FewPieces,
+  papers: FewPapers,
+) {
+  pieces = [broken] + others
+  expect_last_files_lost(pieces, papers)
+  expect_last_files_lost(pieces, a_paper_each(pieces))
 }

@@ -1,10 +1,5 @@
-import server/attachments { fake_file }
-import ./samples { flood, id_set, label, network_from, network_of, Piece }
-
-// A file's bytes are its name, padded to its size.
-fn add_file(edit archive: Archive, name: Str, kind: FileKind, bytes: Size, assets: [Str]) {
-  id = archive.save("{name}", kind, fake_file(name.pad_end(bytes)))
-  for asset in assets { archive.link(label(asset), id) }
+import ./samples {
+  add_file, archive_from, flood, id_set, linked_to, network_from, network_of, Paper, Piece,
 }
 
 fn names(archive: Archive, files: Files) -> List<Text> {
@@ -59,8 +54,6 @@ test "two valves that lead to the same place share one fallback" {
   expect pack.fallbacks.map(zone => zone.boundary) == [["V1", "V2", "V3"]]
 }
 
-data Paper { kind: FileKind, padding: u8, pieces: List<u8> }
-
 // The model fails each boundary valve in turn, and floods the whole network again.
 test "a pack agrees with the spec's own words" (
   broken: Piece,
@@ -69,20 +62,15 @@ test "a pack agrees with the spec's own words" (
   allowance: u16,
 ) {
   pieces = [broken] + others
-  var archive = Archive(), sizes = Map<Text, Int>(), links = List<(Text, Text)>()
-  for at, paper in papers {
-    (name, bytes) = ("F{at}", 8 + Int(paper.padding))
-    assets = paper.pieces.map(n => "A{Int(n) % pieces.size}")
-    add_file(edit archive, name, paper.kind, bytes, assets.map(asset => asset[..]))
-    sizes[name] = bytes
-    for asset in assets { links.push((asset, name)) }
-  }
+  archive = archive_from(papers, pieces.size)
+  var sizes = Map<Text, Int>()
+  for at, paper in papers { sizes["F{at}"] = paper.bytes() }
 
   section = flood(pieces, 0)
-  essential = linked_to(section, links)
+  essential = linked_to(section.assets(), papers, pieces.size)
   var wanted = copy essential
   for valve in section.boundary {
-    wanted.add_all(linked_to(flood(pieces, 0, failed: valve), links))
+    wanted.add_all(linked_to(flood(pieces, 0, failed: valve).assets(), papers, pieces.size))
   }
 
   pack = build(network_from(pieces), archive, "A0", Int(allowance))
@@ -96,11 +84,6 @@ test "a pack agrees with the spec's own words" (
   expect pack.is_complete() == Set.of(included).has_all(essential)
   expect pack.is_complete() == (essential.keys().sum(name => sizes[name]) <= allowance)
   expect (included.size == wanted.size) == (wanted.keys().sum(name => sizes[name]) <= allowance)
-}
-
-fn linked_to(zone: samples.ModelZone, links: [(Text, Text)]) -> Set<Text> {
-  assets = zone.inside.union(zone.boundary)
-  Set.of(links.filter(link => assets.has(link.0)).map(link => link.1))
 }
 
 fn all_names(archive: Archive, filling: Filling) -> List<Text> {

@@ -1,4 +1,7 @@
-// Networks for tests, and a slow model of the trace that shares no code with the real one.
+// Networks and files for tests, and a slow model of the trace that shares no code with the real
+// one.
+import server/attachments { fake_file }
+import ./archive { Archive, FileKind }
 import ./network { Asset, AssetId, AssetKind, Label, Network }
 
 // Each asset is written as its id, its kind and its ends, as in "V1 valve A B". The kind may also
@@ -46,7 +49,44 @@ pub fn network_from(pieces: [Piece]) -> Network {
   network_of(lines.map(line => line[..]))
 }
 
+// A file's bytes are its name, padded to its size.
+pub fn add_file(edit archive: Archive, name: Str, kind: FileKind, bytes: Size, assets: [Str]) {
+  id = archive.save("{name}", kind, fake_file(name.pad_end(bytes)))
+  for asset in assets { archive.link(label(asset), id) }
+}
+
+// The paper at position n is the file "Fn". It's linked to each of `pieces`, which wrap around.
+pub data Paper { kind: FileKind, padding: u8, pieces: List<u8> }
+
+pub fn Paper.bytes(self) -> Size { 8 + Int(@padding) }
+
+pub fn Paper.assets(self, piece_count: Size) -> List<Text> {
+  @pieces.map(n => "A{Int(n) % piece_count}")
+}
+
+pub fn archive_from(papers: [Paper], piece_count: Size) -> Archive {
+  var built = Archive()
+  for at, paper in papers {
+    assets = paper.assets(piece_count)
+    add_file(edit built, "F{at}", paper.kind, paper.bytes(), assets.map(asset => asset[..]))
+  }
+
+  built
+}
+
+// Returns the names of the files that are linked to any of these assets.
+pub fn linked_to(assets: Set<Text>, papers: [Paper], piece_count: Size) -> Set<Text> {
+  var found = Set<Text>()
+  for at, paper in papers {
+    if paper.assets(piece_count).any(asset => assets.has(asset)) { found.add("F{at}") }
+  }
+
+  found
+}
+
 pub data ModelZone { inside: Set<Text>, boundary: Set<Text> }
+
+pub fn ModelZone.assets(self) -> Set<Text> { @inside.union(@boundary) }
 
 // Floods the network from the piece at `broken`, with every working valve closed but `failed`.
 pub fn flood(pieces: [Piece], broken: Int, failed: Str = "") -> ModelZone {
@@ -67,6 +107,21 @@ pub fn flood(pieces: [Piece], broken: Int, failed: Str = "") -> ModelZone {
   }
 
   zone
+}
+
+// Returns the fewest pieces that water passes through between the first piece and each place.
+pub fn distances(pieces: [Piece]) -> Map<Place, Int> {
+  var found = Map<Place, Int>()
+  for end in [pieces[0].from, pieces[0].to] { found[end] = 0 }
+  for steps in 0..Place.all.size {
+    for piece in pieces.filter(piece => piece.part != :valve) {
+      for (near, far) in [(piece.from, piece.to), (piece.to, piece.from)] {
+        if found.get(near) == steps and not found.has(far) { found[far] = steps + 1 }
+      }
+    }
+  }
+
+  found
 }
 
 pub fn id_set(ids: [AssetId]) -> Set<Text> { Set.of(ids.map(id => "{id}")) }
