@@ -4,7 +4,7 @@ import json { Json }
 import server/http { Request, Response, SignedIn }
 import server/verbs { Verbs }
 import ./network { are_valid_ends, Asset, AssetId, AssetKind, Junction }
-import ./roles { RecordsStaff }
+import ./roles { check_records_staff, RecordsStaff }
 import ./state { database }
 import ./views { asset_view, AssetView, PageRequest }
 
@@ -27,7 +27,8 @@ fn save(staff: RecordsStaff, request: Request, batch: Batch) -> Response {
   ids = Set.of(batch.assets.map(new => new.id))
   error.check(ids.size == batch.assets.size, "an id is listed twice", code: "repeated_id")
 
-  database.write(request, staff.caller, (state, _) => {
+  database.write(request, staff.caller, (state, tx) => {
+    check_records_staff(tx)
     for at, new in batch.assets {
       if not state.network.save(new.id, Asset { kind: new.kind, ends: new.ends }) {
         refusal = error.conflict("an asset's kind can't change", code: "kind_changed")
@@ -54,7 +55,8 @@ fn show(_: SignedIn<Text>, request: Request, id: AssetId) -> AssetView {
 }
 
 fn remove(staff: RecordsStaff, request: Request, id: AssetId) -> Response {
-  database.write(request, staff.caller, (state, _) => {
+  database.write(request, staff.caller, (state, tx) => {
+    check_records_staff(tx)
     _ = error.found(state.network.assets.get(id))
     if state.has_break_on(id) {
       fail error.conflict("the asset has an open break", code: "open_break")
@@ -79,7 +81,8 @@ fn mark_stuck(caller: SignedIn<Text>, request: Request, id: AssetId) -> Response
 }
 
 fn mark_repaired(staff: RecordsStaff, request: Request, id: AssetId) -> Response {
-  database.write(request, staff.caller, (state, _) => {
+  database.write(request, staff.caller, (state, tx) => {
+    check_records_staff(tx)
     _ = error.found(state.network.assets.get(id))
     state.network.mark_repaired(id)
     http.empty(204)

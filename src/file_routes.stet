@@ -7,7 +7,7 @@ import server/rules
 import server/verbs { Verbs }
 import ./archive { Document, FileId, FileKind, FileName }
 import ./network { AssetId }
-import ./roles { RecordsStaff }
+import ./roles { check_records_staff, RecordsStaff }
 import ./state { database, State }
 import ./views { PageRequest }
 
@@ -65,7 +65,9 @@ fn upload(staff: RecordsStaff, edit out: http.Stream, request: Request, sent: Up
 
       quota_owner
     },
-    (state, _, contents) => {
+    (state, tx, contents) => {
+      check_records_staff(tx)
+
       // An empty card would make a pack look complete, and tell the crew nothing.
       error.check(contents.blob.size > 0, "the file is empty", code: "empty_file")
       is_new = not state.archive.documents.has(archive.id_of(contents))
@@ -103,7 +105,8 @@ fn download(_: SignedIn<Text>, edit out: http.Stream, request: Request, id: File
 }
 
 fn remove(staff: RecordsStaff, request: Request, id: FileId) -> Response {
-  database.write(request, staff.caller, (state, _) => {
+  database.write(request, staff.caller, (state, tx) => {
+    check_records_staff(tx)
     if not state.archive.documents.has(id) { fail error.not_found() }
     state.archive.remove(id)
     http.empty(204)
@@ -111,7 +114,8 @@ fn remove(staff: RecordsStaff, request: Request, id: FileId) -> Response {
 }
 
 fn link(staff: RecordsStaff, request: Request, id: AssetId, file: FileId) -> Response {
-  database.write(request, staff.caller, (state, _) => {
+  database.write(request, staff.caller, (state, tx) => {
+    check_records_staff(tx)
     if not state.network.assets.has(id) or not state.archive.documents.has(file) {
       fail error.not_found()
     }
@@ -122,7 +126,8 @@ fn link(staff: RecordsStaff, request: Request, id: AssetId, file: FileId) -> Res
 }
 
 fn unlink(staff: RecordsStaff, request: Request, id: AssetId, file: FileId) -> Response {
-  database.write(request, staff.caller, (state, _) => {
+  database.write(request, staff.caller, (state, tx) => {
+    check_records_staff(tx)
     if not state.archive.links.has((id, file)) { fail error.not_found() }
     state.archive.unlink(id, file)
     http.empty(204)

@@ -1,5 +1,7 @@
 // Who may do what. Each role can do all that the ones before it can.
+import error
 import json { Json }
+import server/saved_state { Tx }
 import server/verbs
 
 pub table Role | level: Int {
@@ -12,3 +14,8 @@ pub Role is Json
 
 // The caller of a route that changes the network or its files.
 pub type RecordsStaff = verbs.HasRole<Text, 1>
+
+// A proof can't see who a route lets in, so a change that's for records staff begins with this.
+pub fn check_records_staff(tx: Tx) {
+  if tx.role < Role.records.level { fail error.forbidden() }
+}

@@ -35,17 +35,22 @@ pub State is saved_state.Stored {
     keeps_records = tx.role >= Role.records.level
 
     assets_by_staff = network.assets.all_changes(before.network.assets, (_, _, _) => keeps_records)
-    tx.guard_rule("only records staff change the network", assets_by_staff)
+    kept_assets_by_staff = tx.keeps_rule("only records staff change the network", assets_by_staff)
+    proved require kept_assets_by_staff
 
     cleared_by_staff =
       network.stuck_since.all_old_rows(before.network.stuck_since, _ => keeps_records)
-    tx.guard_rule("only records staff say that a stuck valve works again", cleared_by_staff)
+    kept_cleared_by_staff =
+      tx.keeps_rule("only records staff say that a stuck valve works again", cleared_by_staff)
+    proved require kept_cleared_by_staff
 
     files_by_staff = archive.documents.all_changes(
       before.archive.documents,
       (_, _, _) => keeps_records,
     ) and archive.links.all_changes(before.archive.links, (_, _, _) => keeps_records)
-    tx.guard_rule("only records staff change files and their links", files_by_staff)
+    kept_files_by_staff =
+      tx.keeps_rule("only records staff change files and their links", files_by_staff)
+    proved require kept_files_by_staff
 
     tx.guard_rule("a link joins an asset and a file that both exist", links_hold(before, after))
     tx.guard_rule("an open break is on an asset that exists", breaks_hold(before, after))
