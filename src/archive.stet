@@ -57,6 +57,8 @@ pub fn Archive.document(self, id: FileId) -> Document {
 }
 
 pub fn Archive.assets_of(self, file: FileId) -> List<AssetId> {
+  claim every asset: AssetId { result.has(asset) == @is_linked(asset, file) }
+
   @links.all_with_key(it => it.file, file).keys().map(key => key.0)
 }
 
@@ -75,6 +77,25 @@ pub fn Archive.unlink(edit self, asset: AssetId, file: FileId) { @links.remove((
 pub fn Archive.unlink_asset(edit self, asset: AssetId) { _ = @links.remove_range(:under(asset)) }
 
 pub fn Archive.remove(edit self, file: FileId) {
-  for asset in @assets_of(file) { @unlink(asset, file) }
+  claim @documents.differs_only_at(old @documents, file) and @documents.row(file) is none
+  claim every asset: AssetId {
+    every other: FileId {
+      @is_linked(asset, other) == ((old self).is_linked(asset, other) and other != file)
+    }
+  }
+
+  claim @links.count_by(it => it.file, file) == 0  // This is how `State.rules` asks.
+
+  assets = @assets_of(file)
+  for at, asset in assets {
+    invariant identical(@documents, old @documents)
+    invariant every key: (AssetId, FileId) {
+      @links.row(key)
+        == if key.1 == file and assets[..at].has(key.0) { none } else { (old @links).row(key) }
+    }
+
+    @unlink(asset, file)
+  }
+
   @documents.remove(file)
 }

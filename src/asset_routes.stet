@@ -29,7 +29,12 @@ fn save(staff: RecordsStaff, request: Request, batch: Batch) -> Response {
 
   database.write(request, staff.caller, (state, tx) => {
     check_records_staff(tx)
+    spec before = state.network.assets
     for at, new in batch.assets {
+      invariant every id: AssetId {
+        if before.row(id) is not none { state.network.assets.row(id) is not none }
+      }
+
       if not state.network.save(new.id, Asset { kind: new.kind, ends: new.ends }) {
         refusal = error.conflict("an asset's kind can't change", code: "kind_changed")
         fail error.with_field(refusal, "assets[{at}].kind")

@@ -61,12 +61,12 @@ fn upload(staff: RecordsStaff, edit out: http.Stream, request: Request, sent: Up
     database,
     // This runs before the body is read, and again in the change that saves it.
     (state, _) => {
-      if not sent.asset.all(asset => state.network.assets.has(asset)) { fail views.unknown_asset() }
-
+      check_assets_exist(state, sent.asset)
       quota_owner
     },
     (state, tx, contents) => {
       check_records_staff(tx)
+      check_assets_exist(state, sent.asset)  // A proof doesn't know that the test above has run.
 
       // An empty card would make a pack look complete, and tell the crew nothing.
       error.check(contents.blob.size > 0, "the file is empty", code: "empty_file")
@@ -76,6 +76,10 @@ fn upload(staff: RecordsStaff, edit out: http.Stream, request: Request, sent: Up
       http.json_of(if is_new { 201 } else { 200 }, view_by_id(state, id))
     },
   )
+}
+
+fn check_assets_exist(state: State, assets: [AssetId]) {
+  if not assets.all(asset => state.network.assets.has(asset)) { fail views.unknown_asset() }
 }
 
 data FilePage is Json { files: List<FileView>, next: Text? }

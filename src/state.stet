@@ -1,7 +1,7 @@
 // The stored data, and the rules that every change to it has to pass.
 import server/saved_state { Tx }
 import server/store
-import ./archive { Archive }
+import ./archive { Archive, FileId }
 import ./network { AssetId, Network }
 import ./roles { Role }
 
@@ -52,8 +52,18 @@ pub State is saved_state.Stored {
       tx.keeps_rule("only records staff change files and their links", files_by_staff)
     proved require kept_files_by_staff
 
-    tx.guard_rule("a link joins an asset and a file that both exist", links_hold(before, after))
-    tx.guard_rule("an open break is on an asset that exists", breaks_hold(before, after))
+    kept_links =
+      tx.keeps_rule("a link joins an asset and a file that both exist", links_hold(before, after))
+    proved require kept_links
+
+    kept_breaks =
+      tx.keeps_rule("an open break is on an asset that exists", breaks_hold(before, after))
+    proved require kept_breaks
+
+    // Those two rules read only the rows that changed. This shows that they miss nothing.
+    if not tx.skips_proof {
+      proved require if before.refers_to_nothing_gone() { after.refers_to_nothing_gone() }
+    }
 
     tx.guard_rule(
       "at most 100,000 breaks are open",
@@ -62,6 +72,21 @@ pub State is saved_state.Stored {
     )
   }
 }
+
+spec fn State.refers_to_nothing_gone(self) -> Bool {
+  (every asset: AssetId {
+    every file: FileId {
+      if @archive.is_linked(asset, file) {
+        @network.assets.row(asset) is not none and @archive.documents.row(file) is not none
+      }
+    }
+  })
+    and every id: Text {
+      if @breaks.row(id) is some(reported) { @network.assets.row(reported.asset) is not none }
+    }
+}
+
+pub proof fn new_state_refers_to_nothing_gone() { claim State {}.refers_to_nothing_gone() }
 
 // A link can be broken by adding it, or by removing either of the things that it joins.
 fn links_hold(before: State, after: State) -> Bool {

@@ -1,7 +1,6 @@
 // These tests break each rule in `State.rules` on purpose. The routes never do, so nothing else
 // would notice if a rule were weakened or removed.
 import server/attachments { fake_file }
-import ./archive { FileId }
 import ./network { Asset }
 
 // Has a broken main M1, a working valve V1 and a stuck valve V2, and a card that's linked to V1.
