@@ -45,6 +45,13 @@ pub spec fn Archive.is_linked(self, asset: AssetId, file: FileId) -> Bool {
   @links.row((asset, file)) is not none
 }
 
+// A pack tells files apart by their ids, so the same bytes under two ids would take space twice.
+pub spec fn Archive.ids_are_hashes(self) -> Bool {
+  every id: FileId {
+    if @documents.row(id) is some(document) { document.contents.sha256 == id }
+  }
+}
+
 pub fn Archive.files_of(self, asset: AssetId) -> List<FileId> {
   claim every file: FileId { result.has(file) == @is_linked(asset, file) }
 

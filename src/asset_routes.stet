@@ -32,7 +32,7 @@ fn save(staff: RecordsStaff, request: Request, batch: Batch) -> Response {
     spec before = state.network.assets
     for at, new in batch.assets {
       invariant every id: AssetId {
-        if before.row(id) is not none { state.network.assets.row(id) is not none }
+        if before.row(id) is some(was) { state.network.assets.row(id)?.kind == was.kind }
       }
 
       if not state.network.save(new.id, Asset { kind: new.kind, ends: new.ends }) {

@@ -61,7 +61,9 @@ pub fn Network.assets_at(self, junction: Junction) -> List<(AssetId, Asset)> {
 
 // Adds an asset, or moves its ends. Returns false if the id belongs to another kind of asset.
 pub fn Network.save(edit self, id: AssetId, take asset: Asset) -> Bool {
-  claim @assets.differs_only_at(old @assets, id) and @assets.row(id) is not none
+  claim result == if (old @assets).row(id) is some(saved) { saved.kind == asset.kind } else { true }
+  claim @assets.row(id) == if result { some(asset) } else { (old @assets).row(id) }
+  claim @assets.differs_only_at(old @assets, id)
   claim identical(@stuck_since, old @stuck_since)
 
   if @assets.get(id) is some(saved) and saved.kind != asset.kind { return false }

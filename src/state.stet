@@ -60,16 +60,34 @@ pub State is saved_state.Stored {
       tx.keeps_rule("an open break is on an asset that exists", breaks_hold(before, after))
     proved require kept_breaks
 
-    // Those two rules read only the rows that changed. This shows that they miss nothing.
-    if not tx.skips_proof {
-      proved require if before.refers_to_nothing_gone() { after.refers_to_nothing_gone() }
-    }
+    kinds_are_fixed = network.assets.all_changes(before.network.assets, (_, was, now) => {
+      was is none or now is none or was?.kind == now?.kind
+    })
+
+    kept_kinds = tx.keeps_rule("an asset keeps its kind", kinds_are_fixed)
+    proved require kept_kinds
+
+    broken_are_stuck = breaks.all_new_values(
+      before.breaks,
+      reported => reported.asset,
+      id => network.assets.get(id)?.kind != :valve or network.stuck_since.has(id),
+    )
+
+    kept_stuck =
+      tx.keeps_rule("a valve that's reported broken is marked as stuck", broken_are_stuck)
+    proved require kept_stuck
 
     tx.guard_rule(
       "at most 100,000 breaks are open",
       breaks.size() <= 100_000,
       message: "Too many breaks are open. Close those that have been repaired.",
     )
+
+    // The rules above read only the rows that changed. These are about every row, and never run.
+    if not tx.skips_proof {
+      proved require if before.refers_to_nothing_gone() { after.refers_to_nothing_gone() }
+      proved require if before.archive.ids_are_hashes() { archive.ids_are_hashes() }
+    }
   }
 }
 
@@ -86,7 +104,9 @@ spec fn State.refers_to_nothing_gone(self) -> Bool {
     }
 }
 
-pub proof fn new_state_refers_to_nothing_gone() { claim State {}.refers_to_nothing_gone() }
+pub proof fn new_state_is_sound() {
+  claim State {}.refers_to_nothing_gone() and State {}.archive.ids_are_hashes()
+}
 
 // A link can be broken by adding it, or by removing either of the things that it joins.
 fn links_hold(before: State, after: State) -> Bool {

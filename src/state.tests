@@ -1,7 +1,7 @@
 // These tests break each rule in `State.rules` on purpose. The routes never do, so nothing else
 // would notice if a rule were weakened or removed.
 import server/attachments { fake_file }
-import ./network { Asset }
+import ./network { Asset, AssetKind }
 
 // Has a broken main M1, a working valve V1 and a stuck valve V2, and a card that's linked to V1.
 fn sample() -> State {
@@ -59,10 +59,26 @@ test "a link joins an asset and a file that both exist" {
 }
 
 test "an open break is on an asset that exists" {
-  expect is_allowed(:crew, state => add_break(edit state, 1, "V1"))
+  expect is_allowed(:crew, state => add_break(edit state, 1, "V2"))
   expect not is_allowed(:crew, state => add_break(edit state, 1, "M9"))
   expect is_allowed(:records, state => state.network.remove("V2"))
   expect not is_allowed(:records, state => state.network.remove("M1"))
+}
+
+test "an asset keeps its kind" {
+  kind = each(AssetKind.main, :valve)
+  expect is_allowed(:records, state => {
+    state.network.remove("V2")
+    _ = state.network.save("V2", Asset { kind, ends: ["B", "E"] })
+  }) == (kind == :valve)
+}
+
+test "a valve that's reported broken is marked as stuck" {
+  expect not is_allowed(:crew, state => add_break(edit state, 1, "V1"))
+  expect is_allowed(:crew, state => {
+    add_break(edit state, 1, "V1")
+    _ = state.network.mark_stuck("V1", Moment.epoch())
+  })
 }
 
 test "at most 100,000 breaks are open" {
