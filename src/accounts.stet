@@ -58,15 +58,20 @@ fn list(_: Staff<Text>) -> MemberList {
 }
 
 // Admins come only from the server's settings, since one admin can't remove another.
-data NewMember is Json { name: Text, password: Text, role: Role }
-  where role != :admin, "the role must be crew or records"
+table NewRole | role: Role {
+  crew        | :crew
+  records     | :records
+}
+
+data NewMember is Json { name: Text, password: Text, role: NewRole }
 
 fn add(admin: Staff<Text>, request: Request, new: NewMember) -> Response {
+  role = new.role.role
   password = members.hash_password(new.password, database)
   database.write(request, admin, (_, tx) => {
     id = members.add_account(edit tx, new.name, password, database).id
-    members.set_role(edit tx, id, new.role.level, members.as_staff(admin), database)
-    Created(MemberView { id, name: new.name, role: new.role }).respond()
+    members.set_role(edit tx, id, role.level, members.as_staff(admin), database)
+    Created(MemberView { id, name: new.name, role }).respond()
   })
 }
 

@@ -3,7 +3,7 @@ import error
 import json { Json }
 import server/http { Request, Response, SignedIn }
 import server/verbs { Verbs }
-import ./network { are_valid_ends, Asset, AssetId, AssetKind, Junction }
+import ./network { Asset, AssetId, Junction }
 import ./roles { check_records_staff, RecordsStaff }
 import ./state { database }
 import ./views { asset_view, AssetView, PageRequest }
@@ -17,14 +17,35 @@ pub fn add_routes(edit router: http.Router<Text>) {
   router.write("DELETE /assets/:id/stuck", mark_repaired)
 }
 
-data NewAsset { id: AssetId, kind: AssetKind, ends: List<Junction> }
-  where are_valid_ends(kind, ends), "a main or a valve has two different ends, and a supply has one"
+// The number of ends is in the types, so that the access test can make up each kind of asset.
+type NewAsset = main(TwoEnded) | valve(TwoEnded) | supply(OneEnded)
+NewAsset is Json { tag = :member("kind") }
+
+data TwoEnded { id: AssetId, ends: [Junction; 2] }
+  where ends[0] != ends[1], "a main or a valve has two different ends"
+
+data OneEnded { id: AssetId, ends: [Junction; 1] }
+
+fn NewAsset.id(self) -> AssetId {
+  match self {
+    :main(new) | :valve(new) => new.id
+    :supply(new) => new.id
+  }
+}
+
+fn NewAsset.asset(self) -> Asset {
+  match self {
+    :main(new) => Asset { kind: :main, ends: copy new.ends[..] }
+    :valve(new) => Asset { kind: :valve, ends: copy new.ends[..] }
+    :supply(new) => Asset { kind: :supply, ends: copy new.ends[..] }
+  }
+}
 
 data Batch is Json { assets: List<NewAsset> } where assets.size <= 5_000, "has over 5,000 assets"
 
 // A batch is one change, so no pack sees a main that's been cut before its new valve is in.
 fn save(staff: RecordsStaff, request: Request, batch: Batch) -> Response {
-  ids = Set.of(batch.assets.map(new => new.id))
+  ids = Set.of(batch.assets.map(new => new.id()))
   error.check(ids.size == batch.assets.size, "an id is listed twice", code: "repeated_id")
 
   database.write(request, staff.caller, (state, tx) => {
@@ -35,7 +56,7 @@ fn save(staff: RecordsStaff, request: Request, batch: Batch) -> Response {
         if before.row(id) is some(was) { state.network.assets.row(id)?.kind == was.kind }
       }
 
-      if not state.network.save(new.id, Asset { kind: new.kind, ends: new.ends }) {
+      if not state.network.save(new.id(), new.asset()) {
         refusal = error.conflict("an asset's kind can't change", code: "kind_changed")
         fail error.with_field(refusal, "assets[{at}].kind")
       }

@@ -60,3 +60,20 @@ test "a valve stays stuck through a new import, until records staff clear it" wi
     expect not carl.get("/assets/V1").contains("stuck_since")
   })
 }
+
+test "only records staff add or move an asset of any kind" with scenarios {
+  (added, moved) =
+    each(("X main A B", "X main A C"), ("X valve A B", "X valve A C"), ("X supply B", "X supply C"))
+  with_server(() => {
+    (rita, carl) = (hire("rita", "records"), hire("carl", "crew"))
+    for (asset, last_end) in [(added, `"B"]`), (moved, `"C"]`)] {
+      before = carl.get("/assets").body
+      expect save_assets(anonymous(), [asset]).status() == 401
+      expect save_assets(carl, [asset]).status() == 403
+      expect carl.get("/assets").body == before
+
+      expect save_assets(rita, [asset]).status() == 204
+      expect carl.get("/assets/X").json_at("ends").ends_with(last_end)
+    }
+  })
+}
