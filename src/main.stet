@@ -15,6 +15,11 @@ import ./file_routes
 import ./roles { Role }
 import ./state { database }
 
+// A stranger can only try to log in, or ask whether the service is up.
+claim before http.Router.adds(_, route, _) {
+  route.entry is :credential | :staff or route.text == "POST /login" or route.text == "GET /healthz"
+}
+
 fn add_routes(edit router: http.Router<Text>) {
   accounts.add_routes(edit router)
   asset_routes.add_routes(edit router)

@@ -1,7 +1,8 @@
 // These tests find every route by themselves, including any that's added later.
 import server/access_test { Customer }
 import server/request_search
-import server/scenarios
+import server/scenarios { anonymous }
+import server/two_worlds
 import ./scenes { hire, log_in, report_break, save_assets, send_file, with_server }
 
 // Everyone works for one utility, so this sets up a depot's people and their street.
@@ -35,4 +36,18 @@ test "each route refuses strangers, and the roles that it isn't for" with scenar
 // This fails if a generated request breaks a rule in state.stet, causes a panic or gets a 500.
 test "no sequence of requests breaks a rule" (seed: request_search.Seed) with scenarios {
   request_search.run(with_server, seed, set_up_depot)
+}
+
+test "neither a stranger nor a removed member can tell what the records hold" with scenarios {
+  two_worlds.run(with_server, worlds => {
+    (admin, leaver) = (log_in("admin"), hire("leaver", "records"))
+    expect admin.delete("/members/{admin.get("/members").text_at("members.1.id")}").status() == 204
+
+    _ = worlds.secretly(owner: admin, outsiders: [anonymous(), leaver], () => {
+      expect save_assets(admin, ["M1 main A B", "V1 valve B C"]).status() == 204
+      expect send_file(admin, "card.pdf", "valve_card", ["V1"], "a card").status() == 201
+      expect admin.put("/assets/V1/stuck", "").status() == 204
+      report_break(admin, "M1")
+    })
+  })
 }
