@@ -1,0 +1,197 @@
+// The proofs start from the tables and end at the manifest. This test covers both ends: that the
+// routes save what they're sent, and that the pack's route sends the manifest for that.
+import json
+import server/attachments { fake_file }
+import server/scenarios { kill, Reply, start, TestClient }
+import ./archive { FileKind }
+import ./manifest { Manifest }
+import ./network { Asset, AssetKind }
+import ./samples { label, Place }
+import ./scenes { log_in, report_break, save_assets, send_file, with_server }
+import ./state { Break, State }
+import ./views
+
+// Some names begin with others, as a slip in a lookup by prefix would need.
+type Name = a | a1 | a10 | b | b1
+
+table Sheet | bytes: Size {
+  small     | 10
+  medium    | 20
+  large     | 40
+}
+
+fn Sheet.contents(self) -> Text { @name.pad_end(@bytes) }
+fn Sheet.id(self) -> Text { fake_file(@contents()).sha256 }
+
+type Action =
+  | save(Name, AssetKind, Place, Place)
+  | remove(Name)
+  | mark_stuck(Name)
+  | mark_repaired(Name)
+  | upload(Sheet, FileKind, Name)
+  | link(Name, Sheet)
+  | unlink(Name, Sheet)
+  | remove_file(Sheet)
+  | report(Name)
+  | close_oldest
+  | crash
+
+type Actions = List<Action> where it.size <= 24
+
+data Model {
+  assets: Map<Name, (AssetKind, List<Place>)> = Map(),
+  stuck: Set<Name> = Set(),
+  files: Map<Sheet, FileKind> = Map(),
+  links: Set<(Name, Sheet)> = Set(),
+  breaks: List<(Text, Name)> = [],
+}
+
+// Checks that the server accepted a request just if it should have, and returns whether it did.
+fn was_accepted(reply: Reply, is_valid: Bool) -> Bool {
+  expect if is_valid {
+    reply.status() is 200 | 201 | 204
+  } else {
+    reply.status() is 400 | 404 | 409
+  }
+
+  is_valid
+}
+
+fn Model.is_valve(self, name: Name) -> Bool { @assets.get(name) is some((:valve, _)) }
+
+// Takes the action on the server and on the model.
+fn Model.take_action(edit self, client: TestClient, action: Action) {
+  match action {
+    :save(name, kind, from, to) => {
+      ends: List<Place> = if kind == :supply { [from] } else { [from, to] }
+      reply = save_assets(client, ["{name.name} {kind.name} {ends.map(end => end.name).join(" ")}"])
+      keeps_kind = if @assets.get(name) is some((saved, _)) { saved == kind } else { true }
+      if was_accepted(reply, keeps_kind and (kind == :supply or from != to)) {
+        @assets[name] = (kind, ends)
+      }
+    }
+    :remove(name) => {
+      is_free = @assets.has(name) and @breaks.all(open => open.1 != name)
+      if was_accepted(client.delete("/assets/{name.name}"), is_free) {
+        _ = @assets.swap_remove(name)
+        _ = @stuck.swap_remove(name)
+        @links.retain(link => link.0 != name)
+      }
+    }
+    :mark_stuck(name) => {
+      reply = client.put("/assets/{name.name}/stuck", "")
+      if was_accepted(reply, @is_valve(name)) { @stuck.add(name) }
+    }
+    :mark_repaired(name) => {
+      reply = client.delete("/assets/{name.name}/stuck")
+      if was_accepted(reply, @assets.has(name)) { _ = @stuck.swap_remove(name) }
+    }
+    :upload(sheet, kind, name) => {
+      reply = send_file(client, sheet.name, kind.name, [name.name], sheet.contents())
+      if was_accepted(reply, @assets.has(name)) {
+        @files[sheet] = kind
+        @links.add((name, sheet))
+      }
+    }
+    :link(name, sheet) => {
+      reply = client.put("/assets/{name.name}/files/{sheet.id()}", "")
+      if was_accepted(reply, @assets.has(name) and @files.has(sheet)) { @links.add((name, sheet)) }
+    }
+    :unlink(name, sheet) => {
+      reply = client.delete("/assets/{name.name}/files/{sheet.id()}")
+      if was_accepted(reply, @links.has((name, sheet))) { _ = @links.swap_remove((name, sheet)) }
+    }
+    :remove_file(sheet) => if was_accepted(
+      client.delete("/files/{sheet.id()}"),
+      @files.has(sheet),
+    ) {
+      _ = @files.swap_remove(sheet)
+      @links.retain(link => link.1 != sheet)
+    }
+    :report(name) => {
+      reply = report_break(client, name.name)
+      if was_accepted(reply, @assets.has(name)) {
+        @breaks.push((reply.text_at("id"), name))
+        if @is_valve(name) { @stuck.add(name) }
+      }
+    }
+    :close_oldest => if not @breaks.is_empty() {
+      expect client.delete("/breaks/{@breaks.remove(0).0}").status() == 204
+    }
+    :crash => {
+      kill()
+      start([])
+    }
+  }
+}
+
+// Checks the server's list of assets against the model, and returns new tables that hold the same.
+// Only the times come from the server.
+fn Model.checked_state(self, client: TestClient) -> State {
+  expect client.get("/assets").int_at("assets.size") == @assets.size
+  expect client.get("/files").int_at("files.size") == @files.size
+
+  var built = State {}
+  for sheet, kind in @files {
+    _ = built.archive.save("{sheet.name}", kind, fake_file(sheet.contents()))
+  }
+
+  for name, (kind, places) in @assets {
+    (id, ends) = (label(name.name), places.map(place => label(place.name)))
+    files = Sheet.all.filter(sheet => @links.has((name, sheet))).map(sheet => sheet.id()).sorted()
+    shown = json.decode<views.AssetView>(client.get("/assets/{id}").body)
+    expect shown.kind == kind and shown.ends == ends and shown.files.map(file => "{file}") == files
+    expect (shown.stuck_since is not none) == @stuck.has(name)
+
+    expect built.network.save(id, Asset { kind, ends })
+    if shown.stuck_since is some(since) { expect built.network.mark_stuck(id, since) }
+    for file in shown.files { built.archive.link(id, file) }
+  }
+
+  built
+}
+
+fn Model.check_packs(self, client: TestClient, allowance: Size) {
+  records = @checked_state(client)
+  for (id, name) in @breaks {
+    got = json.decode<Manifest>(client.get("/breaks/{id}/pack?allowance={allowance}").body)
+    reported = Break { asset: label(name.name), note: "", reported_at: got.reported.reported_at }
+    expect got == manifest.build(records, id, reported, allowance, got.built_at)
+    for entry in got.files {
+      contents = client.get("/files/{entry.id}/contents").body
+      expect contents.size == entry.bytes and fake_file(contents).sha256 == entry.id
+    }
+  }
+}
+
+// Each run begins with a street that has files and a break, so that its actions have an effect.
+const street: List<Action> = [
+  :save(:b1, :supply, :a, :a),
+  :save(:a1, :valve, :a, :b),
+  :save(:a, :main, :b, :c),
+  :save(:a10, :valve, :c, :d),
+  :save(:b, :main, :d, :e),
+  :upload(:small, :valve_card, :a1),
+  :upload(:medium, :pipe_drawing, :a),
+  :link(:a10, :medium),
+  :upload(:large, :site_photo, :b),
+  :report(:a),
+]
+
+type Allowance = Int where 0 <= it <= 70
+
+test "the server's packs follow a plain model of its records" (
+  actions: Actions,
+  allowance: Allowance,
+) with scenarios {
+  set_time_limit(120s)
+  with_server(() => {
+    admin = log_in("admin")
+    var model = Model {}
+    for action in street { model.take_action(admin, action) }
+    for action in actions {
+      model.take_action(admin, action)
+      model.check_packs(admin, allowance)
+    }
+  })
+}
