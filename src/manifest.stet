@@ -1,4 +1,5 @@
 // A pack as the tablet gets it. It has all that a crew needs to make sense of its files offline.
+// promises.stet defines the terms in its claims, and proofs/ has the lemmas.
 part promises, proofs/manifest, proofs/fallbacks
 
 import json { Json }
@@ -8,8 +9,8 @@ import ./network { AssetId, Junction, Network }
 import ./pack { Pack }
 import ./state { Break, State }
 import ./trace {
-  adds_nothing_needless, are_apart, covers_each_failure, lies_beyond, stays_out, can_be_shut_off,
-  is_connected, is_within, lists_only_its_own, stays_in, Zone,
+  adds_nothing_needless, are_apart, can_be_shut_off, covers_each_failure, is_connected, is_within,
+  lies_beyond, lists_only_its_own, stays_in, stays_out, Zone,
 }
 import ./views { asset_view, AssetView, break_view, BreakView }
 
@@ -202,8 +203,8 @@ fn listing(state: State, essential: Files, fallback: Files) -> List<Entry> {
 
   (first, second) = (entries(state, essential, :essential), entries(state, fallback, :fallback))
   proof entries_match(state, first, essential, :essential)
-  proof entries_match(state, second, fallback, :fallback)
-  proof joins_distinct(first, second)
+  proof entries_match(state, second, fallback, :fallback)  // Both halves are made alike.
+  proof joins_distinct(first, second)                      // And no file is in both.
   first + second
 }
 

@@ -115,7 +115,7 @@ pub fn build(network: Network, archive: Archive, broken: AssetId, allowance: Siz
 
   fallback_files = fill(if_a_valve_fails, essential_files.room_left)
   proof keeps_sizes(archive, essential, essential_files)
-  proof keeps_sizes(archive, if_a_valve_fails, fallback_files)
+  proof keeps_sizes(archive, if_a_valve_fails, fallback_files)  // Both are filled alike.
 
   Pack { section, fallbacks, essential_files, fallback_files }
 }

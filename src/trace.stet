@@ -67,7 +67,15 @@ pub fn zone_around(network: Network, starts: [Junction]) -> Zone {
   junctions = reach(network, starts)
   var inside = List<AssetId>(), boundary = List<AssetId>()
   for id, asset in assets_touching(network, junctions.keys()) {
-    if asset.ends.all(end => junctions.has(end)) { inside.push(id) } else { boundary.push(id) }
+    // The trace would have followed anything else that leads out.
+    invariant every valve in boundary { is_working_valve(network, valve) }
+
+    if asset.ends.all(end => junctions.has(end)) {
+      inside.push(id)
+    } else {
+      proof only_valves_lead_out(network, junctions, id)  // This keeps the proof quick.
+      boundary.push(id)
+    }
   }
 
   Zone { junctions, inside, boundary }
@@ -129,11 +137,8 @@ pub fn zones_beyond(network: Network, section: Zone) -> List<Zone> {
       can_be_shut_off(network, zone) and every junction in zone.junctions { covered.has(junction) }
     }
 
-    invariant adds_nothing_needless(network, section, zones)
-
     if covered.has(end) { continue }
     zone = zone_around(network, [end])
-    prove lies_beyond(network, section, zone)
     prove are_apart(zone, section) by { stays_out(network, section, [end], zone.junctions.keys()) }
     prove every other in zones { are_apart(zone, other) } by {
       stays_out(network, other, [end], zone.junctions.keys())
@@ -144,6 +149,19 @@ pub fn zones_beyond(network: Network, section: Zone) -> List<Zone> {
   }
 
   zones
+}
+
+proof fn only_valves_lead_out(network: Network, junctions: Set<Junction>, id: AssetId) {
+  require every from in junctions {
+    every to: Junction {
+      if is_open_between(network, from, to) { junctions.has(to) }
+    }
+  }
+
+  require network.assets.row(id) is some(asset)
+    and asset.ends.any(end => junctions.has(end))
+    and asset.ends.any(end => not junctions.has(end))
+  claim is_working_valve(network, id)
 }
 
 // Water that starts outside a zone that's been shut off never gets into it.

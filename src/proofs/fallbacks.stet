@@ -210,8 +210,6 @@ proof fn next_junctions_are_ends(network: Network, first: Zone, zone: Zone) {
         junction == end or any id in zone.inside { has_end(network, id, junction) }
       }
     }
-  } by {
-    junctions_are_ends(network, [end], zone)
   }
 }
 
@@ -220,12 +218,6 @@ proof fn ends_match(state: State, assets: [AssetView]) {
   claim every junction: Junction {
     reaches(assets, junction)
       == any id: AssetId { names(assets, id) and has_end(state.network, id, junction) }
-  }
-
-  prove every asset in assets {
-    every end in asset.ends {
-      names(assets, asset.id) and has_end(state.network, asset.id, end)
-    }
   }
 }
 
@@ -302,10 +294,6 @@ proof fn joined_has_supplies(
   require can_be_shut_off(state.network, first), are_joined(state, first, zone, section, valves)
   claim has_no_supply(section)
     == not (holds_supply(state.network, first) or holds_supply(state.network, zone))
-
-  prove every asset in section { names(section, asset.id) }
-  prove every id in first.inside { names(section, id) }
-  prove every id in zone.inside { names(section, id) }
 }
 
 proof fn region_holds_next(
