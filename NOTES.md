@@ -10,6 +10,8 @@
   fallback says whether its own files are all there.
 - **What if no valve stands between the break and a supply?** The pack is built, and says that its
   valves don't isolate the break.
+- **May a valve's stuck mark be cleared while a break on it is still open?** Yes: records staff are
+  taken at their word, and other breaks' packs then rely on that valve again.
 - **Who may use the service?** A water network's plans are sensitive, so nobody can sign up. An admin
   adds crews and records staff.
 
@@ -27,14 +29,14 @@
 - Ids and junction names are 1 to 64 letters, digits, `-` or `_`, and case matters. The service can't
   tell a misspelled junction from a dead end.
 - An asset's kind can't change, and one with an open break can't be removed. Both get 409.
-- Saving a valve again doesn't clear its stuck mark.
+- Saving a valve again doesn't clear its stuck mark, but removing it does.
 - A break may be on any asset. Reporting one on a valve marks it as stuck, and closing the break
   doesn't clear that.
 - A working valve with both ends in the section isn't one to close, but its files are essential, as a
   stuck valve's are.
 - Files go in by kind: valve cards, pipe drawings, and then site photos. Within a kind, the broken
-  asset's are first, then the boundary valves', and then the rest from the nearest. Fallback files go
-  by kind too. A file that doesn't fit is skipped, and smaller ones may follow it.
+  asset's are first, then the boundary valves', and then the rest from the nearest, counted in assets.
+  Fallback files go by kind too. A file that doesn't fit is skipped, and smaller ones may follow it.
 - An asset with no files doesn't make a pack incomplete. The manifest shows its `files` as empty.
 - A pack isn't saved, and each request builds it from the records as they are. If a file is removed
   before the tablet downloads it, the download gets 404, and the tablet should ask for the pack again.
