@@ -160,6 +160,24 @@ test "a pack doesn't rely on a valve that's been reported broken" {
   })
 }
 
+test "a broken valve isn't relied on again until each break on it is closed" {
+  with_server(() => {
+    admin = log_in("admin")
+    path = "{set_up_street(admin)}?allowance=0"
+    reports = List.filled_by(2, _ => report_break(admin, "V1").text_at("id"))
+    for id in reports {
+      cleared = admin.delete("/assets/V1/stuck")
+      expect listed(admin.get(path), "valves") == "V2 V0"
+      expect cleared.status() == 409 and cleared.text_at("error") == "open_break"
+      expect admin.delete("/breaks/{id}").status() == 204
+    }
+
+    expect listed(admin.get(path), "valves") == "V2 V0"
+    expect admin.delete("/assets/V1/stuck").status() == 204
+    expect listed(admin.get(path), "valves") == "V1 V2"
+  })
+}
+
 // Many more pieces than places would nearly always make one section, with no valves to close.
 type FewPieces = List<Piece> where it.size <= 10
 type FewPapers = List<Paper> where it.size <= 12
