@@ -61,6 +61,12 @@ pub fn build(state: State, id: Str, reported: Break, allowance: Size, now: Momen
     cuts_every_route(state.network, reported.asset, result.valves)
   }
 
+  // Nor is a crew ever sent to close a valve that's been reported broken and isn't yet repaired.
+  claim if state.broken_valves_are_stuck() {
+    none_is_broken(state, result.valves)
+      and every fallback in result.fallbacks { none_is_broken(state, fallback.valves) }
+  }
+
   // Every file for the section and its valves is included, or it's named and the pack is
   // incomplete.
   claim every file: FileId {

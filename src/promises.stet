@@ -43,6 +43,12 @@ spec fn is_smallest(network: Network, leaks: [AssetId], section: [AssetView]) ->
   }
 }
 
+spec fn none_is_broken(state: State, valves: [AssetView]) -> Bool {
+  every id: Text {
+    if state.breaks.row(id) is some(reported) { not names(valves, reported.asset) }
+  }
+}
+
 spec fn has_no_supply(section: [AssetView]) -> Bool {
   every asset in section { asset.kind != :supply }
 }

@@ -67,14 +67,8 @@ pub State is saved_state.Stored {
     kept_kinds = tx.keeps_rule("an asset keeps its kind", kinds_are_fixed)
     proved require kept_kinds
 
-    broken_are_stuck = breaks.all_new_values(
-      before.breaks,
-      reported => reported.asset,
-      id => network.assets.get(id)?.kind != :valve or network.stuck_since.has(id),
-    )
-
     kept_stuck =
-      tx.keeps_rule("a valve that's reported broken is marked as stuck", broken_are_stuck)
+      tx.keeps_rule("a valve with an open break is marked as stuck", marks_hold(before, after))
     proved require kept_stuck
 
     tx.guard_rule(
@@ -86,6 +80,10 @@ pub State is saved_state.Stored {
     // The rules above read only the rows that changed. These are about every row, and never run.
     if not tx.skips_proof {
       proved require if before.refers_to_nothing_gone() { after.refers_to_nothing_gone() }
+      proved require if before.refers_to_nothing_gone() and before.broken_valves_are_stuck() {
+        after.broken_valves_are_stuck()
+      }
+
       proved require if before.archive.ids_are_hashes() { archive.ids_are_hashes() }
     }
   }
@@ -104,8 +102,18 @@ spec fn State.refers_to_nothing_gone(self) -> Bool {
     }
 }
 
+// The trace knows a valve only by its stuck mark, so this is what keeps a broken one out of a pack.
+pub spec fn State.broken_valves_are_stuck(self) -> Bool {
+  every id: Text {
+    if @breaks.row(id) is some(reported) and @network.assets.row(reported.asset)?.kind == :valve {
+      @network.stuck_since.row(reported.asset) is not none
+    }
+  }
+}
+
 pub proof fn new_state_is_sound() {
   claim State {}.refers_to_nothing_gone() and State {}.archive.ids_are_hashes()
+  claim State {}.broken_valves_are_stuck()
 }
 
 // A link can be broken by adding it, or by removing either of the things that it joins.
@@ -127,6 +135,19 @@ fn breaks_hold(before: State, after: State) -> Bool {
   after.breaks.all_new_values(before.breaks, reported => reported.asset, id => assets.has(id))
     and assets.all_changes(before.network.assets, (id, _, asset) => {
       asset is not none or not after.has_break_on(id)
+    })
+}
+
+// A broken valve can be left unmarked by reporting the break, or by clearing the mark.
+fn marks_hold(before: State, after: State) -> Bool {
+  (assets, stuck_since) = (after.network.assets, after.network.stuck_since)
+  after.breaks.all_new_values(
+    before.breaks,
+    reported => reported.asset,
+    id => assets.get(id)?.kind != :valve or stuck_since.has(id),
+  )
+    and stuck_since.all_changes(before.network.stuck_since, (id, _, since) => {
+      since is not none or not after.has_break_on(id)
     })
 }
 

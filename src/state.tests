@@ -23,9 +23,8 @@ fn save_card(edit state: State, contents: Str = "card") -> FileId {
   state.archive.save("card.pdf", :valve_card, fake_file(contents))
 }
 
-// Returns whether the rules let someone in this role make the edit to the sample.
-fn is_allowed(role: Role, make_edit: fn(edit State)) -> Bool {
-  before = sample()
+// Returns whether the rules let someone in this role make the edit.
+fn is_allowed(role: Role, make_edit: fn(edit State), before: State = sample()) -> Bool {
   var after = copy before, tx = saved_state.fake_tx("ann", Moment.epoch(), role: role.level)
   make_edit(edit after)
   saved_state.run_rules(before, after, edit tx)
@@ -79,6 +78,16 @@ test "a valve that's reported broken is marked as stuck" {
     add_break(edit state, 1, "V1")
     _ = state.network.mark_stuck("V1", Moment.epoch())
   })
+}
+
+test "a valve stays marked as stuck while a break on it is open" {
+  var before = sample()
+  add_break(edit before, 1, "V2")
+  expect not is_allowed(:records, state => state.network.mark_repaired("V2"), before)
+  expect is_allowed(:records, state => {
+    state.breaks.remove("1")
+    state.network.mark_repaired("V2")
+  }, before)
 }
 
 test "at most 100,000 breaks are open" {

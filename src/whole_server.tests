@@ -157,6 +157,10 @@ fn Model.check_packs(self, client: TestClient, allowance: Size) {
     got = json.decode<Manifest>(client.get("/breaks/{id}/pack?allowance={allowance}").body)
     reported = Break { asset: label(name.name), note: "", reported_at: got.reported.reported_at }
     expect got == manifest.build(records, id, reported, allowance, got.built_at)
+    for valve in got.valves + got.fallbacks.flat_map(fallback => fallback.valves) {
+      expect @breaks.all(open => open.1.name != valve.id)
+    }
+
     for entry in got.files {
       contents = client.get("/files/{entry.id}/contents").body
       expect contents.size == entry.bytes and fake_file(contents).sha256 == entry.id
