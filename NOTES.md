@@ -10,14 +10,13 @@
   fallback says whether its own files are all there.
 - **What if no valve stands between the break and a supply?** The pack is built, and says that its
   valves don't isolate the break.
-- **May a valve's stuck mark be cleared while a break on it is still open?** Yes: records staff are
-  taken at their word, and other breaks' packs then rely on that valve again.
 - **Who may use the service?** A water network's plans are sensitive, so nobody can sign up. An admin
   adds crews and records staff.
 
 ## Rules that must always hold
 1. Closing the valves that a pack names leaves no open path out of the broken section.
-2. A stuck valve never ends the trace, so a crew is never told to rely on one.
+2. A stuck valve never ends the trace, so a crew is never told to rely on one. Nor does a valve that
+   has an open break.
 3. Every file for the section and its boundary valves is in the pack, or the pack is marked
    incomplete and names what's missing.
 4. A pack never holds more than the tablet's allowance.
@@ -31,7 +30,7 @@
 - An asset's kind can't change, and one with an open break can't be removed. Both get 409.
 - Saving a valve again doesn't clear its stuck mark, but removing it does.
 - A break may be on any asset. Reporting one on a valve marks it as stuck, and closing the break
-  doesn't clear that.
+  doesn't clear that. Clearing the mark gets 409 until every break on the valve is closed.
 - A working valve with both ends in the section isn't one to close, but its files are essential, as a
   stuck valve's are.
 - Files go in by kind: valve cards, pipe drawings, and then site photos. Within a kind, the broken

@@ -110,6 +110,10 @@ fn mark_repaired(staff: RecordsStaff, request: Request, id: AssetId) -> Response
   database.write(request, staff.caller, (state, tx) => {
     check_records_staff(tx)
     _ = error.found(state.network.assets.get(id))
+    if state.network.stuck_since.has(id) and state.has_break_on(id) {
+      fail error.conflict("the valve has an open break", code: "open_break")
+    }
+
     state.network.mark_repaired(id)
     http.empty(204)
   })

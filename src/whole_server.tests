@@ -59,6 +59,8 @@ fn was_accepted(reply: Reply, is_valid: Bool) -> Bool {
 
 fn Model.is_valve(self, name: Name) -> Bool { @assets.get(name) is some((:valve, _)) }
 
+fn Model.has_break_on(self, name: Name) -> Bool { @breaks.any(open => open.1 == name) }
+
 // Takes the action on the server and on the model.
 fn Model.take_action(edit self, client: TestClient, action: Action) {
   match action {
@@ -71,7 +73,7 @@ fn Model.take_action(edit self, client: TestClient, action: Action) {
       }
     }
     :remove(name) => {
-      is_free = @assets.has(name) and @breaks.all(open => open.1 != name)
+      is_free = @assets.has(name) and not @has_break_on(name)
       if was_accepted(client.delete("/assets/{name.name}"), is_free) {
         _ = @assets.swap_remove(name)
         _ = @stuck.swap_remove(name)
@@ -84,7 +86,8 @@ fn Model.take_action(edit self, client: TestClient, action: Action) {
     }
     :mark_repaired(name) => {
       reply = client.delete("/assets/{name.name}/stuck")
-      if was_accepted(reply, @assets.has(name)) { _ = @stuck.swap_remove(name) }
+      is_broken = @is_valve(name) and @has_break_on(name)
+      if was_accepted(reply, @assets.has(name) and not is_broken) { _ = @stuck.swap_remove(name) }
     }
     :upload(sheet, kind, name) => {
       reply = send_file(client, sheet.name, kind.name, [name.name], sheet.contents())
