@@ -31,6 +31,7 @@
 - Saving a valve again doesn't clear its stuck mark, but removing it does.
 - A break may be on any asset. Reporting one on a valve marks it as stuck, and closing the break
   doesn't clear that. Clearing the mark gets 409 until every break on the valve is closed.
+  If older data has such a valve unmarked, the server marks it when it starts.
 - A working valve with both ends in the section isn't one to close, but its files are essential, as a
   stuck valve's are.
 - Files go in by kind: valve cards, pipe drawings, and then site photos. Within a kind, the broken

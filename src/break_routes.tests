@@ -1,5 +1,5 @@
 import tasks
-import server/scenarios { kill, start }
+import server/scenarios { kill, set_disk_fault, start }
 import ./scenes { hire, log_in, report_break, save_assets, with_server }
 
 with scenarios
@@ -19,6 +19,18 @@ test "a break is listed, and holds on to its asset, until it's closed" {
     expect carl.delete("/breaks/{id}").status() == 204
     expect carl.delete("/breaks/{id}").status() == 404
     expect admin.delete("/assets/M1").status() == 204
+  })
+}
+
+test "the server starts and sends a broken valve's pack when its disk is full" {
+  with_server(() => {
+    admin = log_in("admin")
+    _ = save_assets(admin, ["V1 valve A B"])
+    id = report_break(admin, "V1").text_at("id")
+    kill()
+    set_disk_fault(:full)
+    start([])
+    expect admin.get("/breaks/{id}/pack?allowance=0").status() == 200
   })
 }
 

@@ -7,6 +7,7 @@ import server/auth
 import server/config
 import server/http
 import server/members
+import server/rules
 import server/saved_state
 import ./accounts
 import ./asset_routes
@@ -46,6 +47,7 @@ fn main() {
   http_config.validate(host)
   with saved_state.Store = database.open(saved_state.Options { files: file_routes.quota }) {
     members.add_admin_from_env("ADMIN_NAME", "ADMIN_PASSWORD", database, role: Role.admin.level)
+    database.change(rules.no_caller(), (state, _) => state.mark_broken_valves())
     cores.each(config.core_count(port), _ => {
       http.serve(
         host,

@@ -104,10 +104,13 @@ spec fn State.refers_to_nothing_gone(self) -> Bool {
 
 // The trace knows a valve only by its stuck mark, so this is what keeps a broken one out of a pack.
 pub spec fn State.broken_valves_are_stuck(self) -> Bool {
-  every id: Text {
-    if @breaks.row(id) is some(reported) and @network.assets.row(reported.asset)?.kind == :valve {
-      @network.stuck_since.row(reported.asset) is not none
-    }
+  every id: Text { @is_marked_for(id) }
+}
+
+// Whether this break's asset is marked as stuck, if it's a valve.
+spec fn State.is_marked_for(self, id: Text) -> Bool {
+  if @breaks.row(id) is some(reported) and @network.assets.row(reported.asset)?.kind == :valve {
+    @network.stuck_since.row(reported.asset) is not none
   }
 }
 
@@ -153,4 +156,26 @@ fn marks_hold(before: State, after: State) -> Bool {
 
 pub fn State.has_break_on(self, asset: AssetId) -> Bool {
   @breaks.count_by(it => it.asset, asset) > 0
+}
+
+// The rules only look at changes, and a store may be older than the one that keeps these valves
+// marked. Each is marked from its first open break, since breaks are in the order of their reports.
+pub fn State.mark_broken_valves(edit self) {
+  claim @broken_valves_are_stuck()
+  claim keeps_marks(old @network, @network)
+
+  ids = @breaks.all().keys()  // The rows would bring a copy of every note.
+  for at, id in ids {
+    invariant keeps_marks(old @network, @network)
+    invariant every done in ids[..at] { @is_marked_for(done) }
+
+    reported = @breaks.get(id) else panic("a listed break exists")
+    _ = @network.mark_stuck(reported.asset, reported.reported_at)
+  }
+}
+
+spec fn keeps_marks(before: Network, after: Network) -> Bool {
+  every id: AssetId {
+    if before.stuck_since.row(id) is some(since) { after.stuck_since.row(id) == since }
+  }
 }

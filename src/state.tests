@@ -90,6 +90,20 @@ test "a valve stays marked as stuck while a break on it is open" {
   }, before)
 }
 
+test "an older store's broken valves are marked as stuck, and nothing else is" {
+  var state = sample()
+  _ = state.network.save("V3", Asset { kind: :valve, ends: ["C", "E"] })
+  for at, asset in ["V1", "V1", "V2"] {
+    reported_at = Moment.from_seconds(at + 1)
+    state.breaks.insert("{at + 1}", Break { asset: AssetId(asset), note: "", reported_at })
+  }
+
+  expect is_allowed(:crew, after => after.mark_broken_valves(), state)
+  state.mark_broken_valves()
+  expect state.network.stuck_since.all().to_list()
+    == [("V1", Moment.from_seconds(1)), ("V2", Moment.epoch())]
+}
+
 test "at most 100,000 breaks are open" {
   set_time_limit(120s)
   expect is_allowed(:crew, state => for n in 1..100_000 { add_break(edit state, n, "M1") })
