@@ -12,6 +12,19 @@
   valves don't isolate the break.
 - **Who may use the service?** A water network's plans are sensitive, so nobody can sign up. An admin
   adds crews and records staff.
+- **Should a pack doubt a dead end?** It takes the records at their word. If a valve between the break
+  and the supply is removed, or its junction is misspelled, the pack leaves that valve out and still
+  says that the break is isolated. Dead ends could be assets too, so that a loose end gets a warning.
+- **Is a pack complete if a valve has no card?** Yes: an asset with no files doesn't make a pack
+  incomplete, and the manifest shows its `files` as empty. The pack could name such assets instead.
+- **Should an upload refuse a query field that it doesn't know?** It ignores one. So `assets=V1`, in
+  place of `asset=V1`, saves a file that's linked to nothing, and V1's packs are complete without it.
+- **Should a valve that's removed and added again still be stuck?** No: it's taken to be a new valve.
+  So reloading the network by removing everything first loses what the crews have found.
+- **How does an admin lose access?** They don't. Admins come only from the server's settings, and one
+  can't remove another, or reset their password. A later admin could be allowed to remove an earlier.
+- **May a crew close another's break?** Yes, and that break's pack is then gone. One crew can also
+  fill the quota of open breaks, and then nobody can report one until some are closed.
 
 ## Rules that must always hold
 1. Closing the valves that a pack names leaves no open path out of the broken section.
@@ -25,10 +38,9 @@
 7. Only records staff change the network and its files, and strangers see none of it.
 
 ## Other rules
-- Ids and junction names are 1 to 64 letters, digits, `-` or `_`, and case matters. The service can't
-  tell a misspelled junction from a dead end.
+- Ids and junction names are 1 to 64 letters, digits, `-` or `_`, and case matters.
 - An asset's kind can't change, and one with an open break can't be removed. Both get 409.
-- Saving a valve again doesn't clear its stuck mark, but removing it does.
+- Saving a valve again doesn't clear its stuck mark.
 - A break may be on any asset. Reporting one on a valve marks it as stuck, and closing the break
   doesn't clear that. Clearing the mark gets 409 until every break on the valve is closed.
   If older data has such a valve unmarked, the server marks it when it starts.
@@ -37,13 +49,14 @@
 - Files go in by kind: valve cards, pipe drawings, and then site photos. Within a kind, the broken
   asset's are first, then the boundary valves', and then the rest from the nearest, counted in assets.
   Fallback files go by kind too. A file that doesn't fit is skipped, and smaller ones may follow it.
-- An asset with no files doesn't make a pack incomplete. The manifest shows its `files` as empty.
 - A pack isn't saved, and each request builds it from the records as they are. If a file is removed
   before the tablet downloads it, the download gets 404, and the tablet should ask for the pack again.
 - Uploading the same bytes again gets 200 and not 201. It keeps one copy, under the new name and kind,
   and adds the new links to the old. To revise a drawing, upload the new one and remove the old.
 - An empty file is refused, and so is a name with a slash or a control character.
+- Two files in a pack may have the same name, so a tablet has to save them under their ids.
 - A file stays when its last link goes.
 - The quotas are 4 TiB of files, 2,000,000 files and 100,000 open breaks. A note is up to 2,000 bytes.
-- Admins come only from the server's settings, and can't be removed. A member who forgets their
-  password is removed and added again.
+- A pack gets 507 if it takes over 1 GiB to build, as one with 6,000,000 links does, counting its
+  fallbacks'. Removing a file gets 422 if it takes over a second, as one with 400,000 links does.
+- A member who forgets their password is removed and added again.

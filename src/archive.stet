@@ -12,7 +12,7 @@ pub fn id_of(upload: attachments.File) -> FileId { FileId(upload.sha256) }
 
 pub type FileName = Text where is_file_name(it), "must be 1 to 255 bytes, and not a path"
 
-// A tablet may save the file under this name.
+// A name is for people, and two files may share one. It still mustn't be able to act as a path.
 fn is_file_name(name: Str) -> Bool {
   1 <= name.size <= 255
     and name != "."
