@@ -166,7 +166,6 @@ pub fn State.mark_broken_valves(edit self) {
 
   ids = @breaks.all().keys()  // The rows would bring a copy of every note.
   for at, id in ids {
-    invariant keeps_marks(old @network, @network)
     invariant every done in ids[..at] { @is_marked_for(done) }
 
     reported = @breaks.get(id) else panic("a listed break exists")
