@@ -1,30 +1,10 @@
 # Notes
 
 ## Open questions about the spec
-- **Is a pack one download?** It's taken to be a manifest, with a download for each file. A tablet
-  that loses its signal then keeps the files it has, and those are the ones that matter most.
-- **Does the manifest count against the allowance?** No: only the files' bytes do.
-- **If an essential file doesn't fit, may fallback files use the room that's left?** Yes. That room
-  is too small for any essential file that was left out, so it would otherwise be wasted.
-- **Is a pack incomplete if only fallback files are left out?** No. They're still named, and each
-  fallback says whether its own files are all there.
-- **What if no valve stands between the break and a supply?** The pack is built, and says that its
-  valves don't isolate the break.
-- **Who may use the service?** A water network's plans are sensitive, so nobody can sign up. An admin
-  adds crews and records staff.
-- **Should a pack doubt a dead end?** It takes the records at their word. If a valve between the break
-  and the supply is removed, or its junction is misspelled, the pack leaves that valve out and still
-  says that the break is isolated. Dead ends could be assets too, so that a loose end gets a warning.
-- **Is a pack complete if a valve has no card?** Yes: an asset with no files doesn't make a pack
-  incomplete, and the manifest shows its `files` as empty. The pack could name such assets instead.
 - **Should an upload refuse a query field that it doesn't know?** It ignores one. So `assets=V1`, in
   place of `asset=V1`, saves a file that's linked to nothing, and V1's packs are complete without it.
-- **Should a valve that's removed and added again still be stuck?** No: it's taken to be a new valve.
-  So reloading the network by removing everything first loses what the crews have found.
 - **How does an admin lose access?** They don't. Admins come only from the server's settings, and one
   can't remove another, or reset their password. A later admin could be allowed to remove an earlier.
-- **May a crew close another's break?** Yes, and that break's pack is then gone. One crew can also
-  fill the quota of open breaks, and then nobody can report one until some are closed.
 
 ## Rules that must always hold
 1. Closing the valves that a pack names leaves no open path out of the broken section.
@@ -36,19 +16,37 @@
 5. A fallback file never takes the room of an essential one.
 6. A file takes space only once, however many assets it's linked to.
 7. Only records staff change the network and its files, and strangers see none of it.
+8. A pack names every loose end in its section and every valve to close that has no card, and nothing
+   else in those lists. So does each of its fallbacks.
 
 ## Other rules
+- A water network's plans are sensitive, so nobody can sign up. An admin adds crews and records staff.
 - Ids and junction names are 1 to 64 letters, digits, `-` or `_`, and case matters.
 - An asset's kind can't change, and one with an open break can't be removed. Both get 409.
-- Saving a valve again doesn't clear its stuck mark.
+- Saving a valve again doesn't clear its stuck mark. But one that's removed and added again is a new
+  valve, so reloading the network by removing everything first loses what the crews have found.
 - A break may be on any asset. Reporting one on a valve marks it as stuck, and closing the break
   doesn't clear that. Clearing the mark gets 409 until every break on the valve is closed.
   If older data has such a valve unmarked, the server marks it when it starts.
+- Any crew may close any break, and that break's pack is then gone.
+- A pack is a manifest, with a download for each file. A tablet that loses its signal then keeps the
+  files it has, and those are the ones that matter most.
+- Only the files' bytes count against the allowance, and not the manifest's.
+- If no valve stands between the break and a supply, the pack is still built, and says so.
+- A junction is loose if just one asset in the whole network has an end there. `loose_ends` has those
+  of the pack's `section`, or of a fallback's own `section` and `if_fails`, once each in byte order.
+- A valve has a card if a file of kind `valve_card` is linked to it, even one that's omitted for lack
+  of room. `valves_without_card` has the rest of a pack's or a fallback's own `valves`, in their order.
+- Those two lists are only warnings. A pack with a loose end can be isolated, and one with a valve
+  that has no card, or any asset that has no files, can be complete.
 - A working valve with both ends in the section isn't one to close, but its files are essential, as a
   stuck valve's are.
 - Files go in by kind: valve cards, pipe drawings, and then site photos. Within a kind, the broken
   asset's are first, then the boundary valves', and then the rest from the nearest, counted in assets.
   Fallback files go by kind too. A file that doesn't fit is skipped, and smaller ones may follow it.
+- If an essential file doesn't fit, fallback files may use the room that's left.
+- A pack isn't incomplete if only fallback files are left out. They're still named, and each fallback
+  says whether its own files are all there.
 - A pack isn't saved, and each request builds it from the records as they are. If a file is removed
   before the tablet downloads it, the download gets 404, and the tablet should ask for the pack again.
 - Uploading the same bytes again gets 200 and not 201. It keeps one copy, under the new name and kind,
@@ -57,6 +55,7 @@
 - Two files in a pack may have the same name, so a tablet has to save them under their ids.
 - A file stays when its last link goes.
 - The quotas are 4 TiB of files, 2,000,000 files and 100,000 open breaks. A note is up to 2,000 bytes.
+  All crews share the one quota of breaks, so when it's full nobody can report until some are closed.
 - A pack gets 507 if it takes over 1 GiB to build, as one with 6,000,000 links does, counting its
   fallbacks'. Removing a file gets 422 if it takes over a second, as one with 400,000 links does.
 - A member who forgets their password is removed and added again.
