@@ -104,3 +104,20 @@ test "whatever fails, an acknowledged upload is kept, and every listed file can 
     }
   })
 }
+
+test "an upload with a misspelled field is refused, and one with no asset isn't" {
+  with_server(() => {
+    admin = log_in("admin")
+    _ = save_assets(admin, ["V1 valve A B", "V2 valve C D"])
+    path = "/files?name=v1.txt&kind=valve_card"
+    for (links, field) in [("assets=V1", "assets"), ("asset=V1&aset=V2", "aset")] {
+      refused = admin.call_with_bytes("POST", "{path}&{links}", "a card")
+      expect refused.status() == 400 and refused.text_at("error") == "unknown_name"
+      expect refused.text_at("field") == field
+    }
+
+    expect admin.get("/files").int_at("files.size") == 0
+    expect admin.call_with_bytes("POST", path, "a card").status() == 201
+    expect admin.get("/files?assets=V1").int_at("files.size") == 1  // Other routes ignore it.
+  })
+}
