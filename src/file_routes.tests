@@ -1,5 +1,5 @@
 import tasks
-import server/scenarios { anonymous, power_loss, start }
+import server/scenarios { anonymous, power_loss, start, stored_rows }
 import ./scenes { hire, log_in, save_assets, send_file, with_server }
 
 with scenarios
@@ -119,5 +119,82 @@ test "an upload with a misspelled field is refused, and one with no asset isn't"
     expect admin.get("/files").int_at("files.size") == 0
     expect admin.call_with_bytes("POST", path, "a card").status() == 201
     expect admin.get("/files?assets=V1").int_at("files.size") == 1  // Other routes ignore it.
+  })
+}
+
+// The ways that a clerk might write the field for an asset, and what each decodes to.
+table Spelling | sent: Str | decoded: Str {
+  right        | "asset"   | "asset"
+  escaped      | "%61sset" | "asset"
+  plural       | "assets"  | "assets"
+  short        | "asse"    | "asse"
+  capital      | "Asset"   | "Asset"
+  brackets     | "asset[]" | "asset[]"
+  spaced       | "asset+"  | "asset "
+  bad_escape   | "%zz"     | "%zz"
+  other_route  | "limit"   | "limit"
+}
+
+// The network has all but the last.
+type Target = v1 | v10 | m1 | unknown
+
+// Most of the fields are right, or few uploads would be accepted.
+data Attempt {
+  assets: List<Target>,
+  slips: List<(Spelling, Target)>,
+  are_slips_first: Bool,
+  has_name: Bool,
+  is_revised: Bool,
+} where assets.size <= 3 and slips.size <= 2
+
+fn Attempt.links(self) -> List<(Spelling, Target)> {
+  @slips + @assets.map(target => (Spelling.right, target))
+}
+
+fn Attempt.path(self) -> Text {
+  var fields = @links().map(((spelling, target)) => "{spelling.sent}={target.name}")
+  fields.push("kind=valve_card")
+  if @has_name { fields.push("name=card.txt") }
+  if not @are_slips_first { fields.reverse() }
+  "/files?{fields.join("&")}"
+}
+
+type Attempts = List<Attempt> where it.size <= 8
+
+test "an upload is linked to every asset that it names, or else changes nothing" (
+  attempts: Attempts,
+) {
+  with_server(() => {
+    admin = log_in("admin")
+    _ = save_assets(admin, ["v1 valve A B", "v10 valve C D", "m1 main B C"])
+    var linked = Map<Text, Set<Text>>()
+    for attempt in attempts {
+      (before, contents) = (stored_rows(), if attempt.is_revised { "12 turns" } else { "9 turns" })
+      reply = admin.call_with_bytes("POST", attempt.path(), contents)
+      named = attempt.links().map(link => "{link.1.name}")
+      misspelled = attempt.links().map(link => "{link.0.decoded}").filter(name => name != "asset")
+
+      if reply.status() is 200 | 201 {
+        edit expected = linked.get_or_insert(contents, Set())
+        expected.extend(named)
+        saved = admin.get("/files/{reply.text_at("id")}")
+        expect saved.json_at("assets") == json.encode(expected.keys().sorted())
+      } else {
+        expect stored_rows() == before
+      }
+
+      if not misspelled.is_empty() {
+        expect reply.status() == 400 and reply.text_at("error") == "unknown_name"
+        expect misspelled.has(reply.text_at("field"))
+      } else if not attempt.has_name {
+        expect reply.status() == 400 and reply.text_at("field") == "name"
+      } else {
+        expect if named.has("unknown") {
+          reply.status() == 409
+        } else {
+          reply.status() is 200 | 201
+        }
+      }
+    }
   })
 }
