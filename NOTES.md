@@ -1,8 +1,6 @@
 # Notes
 
 ## Open questions about the spec
-- **Should an upload refuse a query field that it doesn't know?** It ignores one. So `assets=V1`, in
-  place of `asset=V1`, saves a file that's linked to nothing, and V1's packs are complete without it.
 - **How does an admin lose access?** They don't. Admins come only from the server's settings, and one
   can't remove another, or reset their password. A later admin could be allowed to remove an earlier.
 
@@ -18,6 +16,8 @@
 7. Only records staff change the network and its files, and strangers see none of it.
 8. A pack names every loose end in its section and every valve to close that has no card, and nothing
    else in those lists. So does each of its fallbacks.
+9. An upload that's accepted is linked to every asset that it named, and one that's refused changes
+   nothing.
 
 ## Other rules
 - A water network's plans are sensitive, so nobody can sign up. An admin adds crews and records staff.
@@ -51,6 +51,9 @@
   before the tablet downloads it, the download gets 404, and the tablet should ask for the pack again.
 - Uploading the same bytes again gets 200 and not 201. It keeps one copy, under the new name and kind,
   and adds the new links to the old. To revise a drawing, upload the new one and remove the old.
+- An upload with a query field other than `name`, `kind` and `asset` gets 400 `unknown_name`, with the
+  first such field in `field`, whatever else is wrong with its query. It needn't have an `asset`.
+  Other routes ignore a query's unknown fields.
 - An empty file is refused, and so is a name with a slash or a control character.
 - Two files in a pack may have the same name, so a tablet has to save them under their ids.
 - A file stays when its last link goes.

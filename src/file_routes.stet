@@ -1,6 +1,8 @@
 // The routes for valve cards, pipe drawings and site photos.
 import error
+import format
 import json { Json }
+import url
 import server/attachments
 import server/http { Request, Response, SignedIn }
 import server/rules
@@ -51,7 +53,21 @@ fn view_by_id(state: State, id: FileId) -> FileView {
 
 data Upload is http.Query { name: FileName, kind: FileKind, asset: List<AssetId> = [] }
 
-fn upload(staff: RecordsStaff, edit out: http.Stream, request: Request, sent: Upload) {
+const upload_fields: List<Str> = format.names_of<Upload, http.InQuery>()
+
+// The library ignores a query's unknown fields, so a misspelled `asset` would lose its link. This
+// comes before the query is read, so that a misspelled `name` or `kind` is reported as one too.
+fn check_field_names(request: Request) {
+  query = request.target().cut('?').1 else ""
+  if url.parse_query(query).first_where(field => not upload_fields.has(field.name)) is some(field) {
+    refusal = error.bad_request("isn't a known field", code: "unknown_name")
+    fail error.with_field(refusal, field.name)
+  }
+}
+
+fn upload(staff: RecordsStaff, edit out: http.Stream, request: Request, query: http.Later<Upload>) {
+  check_field_names(request)
+  sent = query.read()
   attachments.receive(
     request,
     rules.caller(staff.caller),
