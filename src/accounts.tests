@@ -1,4 +1,4 @@
-import server/scenarios
+import server/scenarios { start, TestClient }
 import ./scenes { add_member, hire, save_assets, try_login, with_server }
 
 with scenarios
@@ -34,5 +34,37 @@ test "a new password ends the old one, and its sessions" {
     expect carl.post("/logout", "").status() == 401
     expect try_login("carl", "carl password").status() == 401
     expect try_login("carl", "a better secret").status() == 200
+  })
+}
+
+fn restart_with_admin(name: Str) {
+  start(["ADMIN_NAME={name}", "ADMIN_PASSWORD={name} password"])
+}
+
+fn members_seen_by(admin: TestClient) -> List<MemberView> {
+  json.decode<MemberList>(admin.get("/members").body).members
+}
+
+fn paths_of_members(admin: TestClient) -> List<Text> {
+  members_seen_by(admin).map(member => "/members/{member.id}")
+}
+
+test "a later admin removes an earlier one for good" {
+  with_server(() => {
+    admin = scenes.log_in("admin")
+    restart_with_admin("bea")
+    bea = scenes.log_in("bea")
+    [his, hers] = paths_of_members(bea) else panic("not two admins")
+    expect admin.delete(hers).status() == 403
+    expect admin.delete(his).status() == 403 and bea.delete(hers).status() == 403
+
+    expect bea.delete(his).status() == 204
+    expect admin.get("/assets").status() == 401
+    expect try_login("admin", "admin password").status() == 401
+
+    restart_with_admin("admin")
+    expect admin.get("/assets").status() == 401
+    expect try_login("admin", "admin password").status() == 401
+    expect members_seen_by(bea).map(member => member.name) == ["bea"]
   })
 }
