@@ -1,4 +1,4 @@
-import server/scenarios { start, TestClient }
+import server/scenarios { move_clock, power_loss, start, TestClient }
 import ./scenes { add_member, hire, save_assets, try_login, with_server }
 
 with scenarios
@@ -45,8 +45,9 @@ fn members_seen_by(admin: TestClient) -> List<MemberView> {
   json.decode<MemberList>(admin.get("/members").body).members
 }
 
-fn paths_of_members(admin: TestClient) -> List<Text> {
-  members_seen_by(admin).map(member => "/members/{member.id}")
+fn path_of(name: Str, admin: TestClient) -> Text {
+  [member] = members_seen_by(admin).filter(it => it.name == name) else panic("not one member")
+  "/members/{member.id}"
 }
 
 test "a later admin removes an earlier one for good" {
@@ -54,7 +55,7 @@ test "a later admin removes an earlier one for good" {
     admin = scenes.log_in("admin")
     restart_with_admin("bea")
     bea = scenes.log_in("bea")
-    [his, hers] = paths_of_members(bea) else panic("not two admins")
+    (his, hers) = (path_of("admin", bea), path_of("bea", bea))
     expect admin.delete(hers).status() == 403
     expect admin.delete(his).status() == 403 and bea.delete(hers).status() == 403
 
@@ -66,5 +67,93 @@ test "a later admin removes an earlier one for good" {
     expect admin.get("/assets").status() == 401
     expect try_login("admin", "admin password").status() == 401
     expect members_seen_by(bea).map(member => member.name) == ["bea"]
+  })
+}
+
+// Generated turnover: people are added in any order, and each tries to remove the others.
+type Newcomer = admin | abe | bea | zoe
+
+type Step =
+  | restart(Newcomer, in_capitals: Bool)
+  | hire(NewRole)
+  | remove(by: u8, whom: u8)
+  | set_clock_back
+  | lose_power
+
+type Steps = List<Step> where it.size <= 16
+
+data Person { name: Text, is_admin: Bool, client: TestClient }
+
+// `present` is in the order that they were added. The server lists them by its clock instead.
+data Depot { present: List<Person>, removed: List<Person> = [] }
+
+fn person(name: Str, is_admin: Bool) -> Person {
+  Person { name, is_admin, client: scenes.log_in(name) }
+}
+
+fn Depot.newest_admin(self) -> TestClient {
+  @present.last_where(it => it.is_admin)?.client else panic("no admin is left")
+}
+
+fn Depot.take_step(edit self, step: Step) {
+  match step {
+    :restart(newcomer, in_capitals) => {
+      name: Text = if in_capitals { newcomer.name.upper_ascii() } else { newcomer.name }
+      restart_with_admin(name)
+      if not (@present + @removed).any(it => it.name.equals_no_case_ascii(name)) {
+        @present.push(person(name, is_admin: true))
+      } else if not @present.any(it => it.name.equals_no_case_ascii(name)) {
+        expect try_login(name, "{name} password").status() == 401
+      }
+    }
+    :hire(role) => {
+      name = "hire{@present.size + @removed.size}"
+      expect add_member(@newest_admin(), name, role.name).status() == 201
+      @present.push(person(name, is_admin: false))
+    }
+    :remove(by, whom) => @try_removal(Int(by) % @present.size, Int(whom) % @present.size)
+    :set_clock_back => move_clock(-1h)
+    :lose_power => {
+      power_loss()
+      start([])
+    }
+  }
+}
+
+fn Depot.try_removal(edit self, by: Int, whom: Int) {
+  reply = @present[by].client.delete(path_of(@present[whom].name, @newest_admin()))
+  is_allowed = @present[by].is_admin and (whom < by or not @present[whom].is_admin)
+  expect reply.status() == if is_allowed { 204 } else { 403 }
+  if is_allowed {
+    leaver = @present.remove(whom)
+    expect try_login(leaver.name, "{leaver.name} password").status() == 401
+    @removed.push(leaver)
+  }
+}
+
+fn Depot.check_access(self) {
+  listed = members_seen_by(@newest_admin()).map(member => (member.name, member.role == :admin))
+  expect listed.sorted() == @present.map(it => (it.name, it.is_admin)).sorted()
+  for it in @present { expect it.client.get("/assets").status() == 200 }
+  for it in @removed { expect it.client.get("/assets").status() == 401 }
+}
+
+test "anyone but the newest admin can be removed, by the right people, and stays out" (
+  steps: Steps,
+) {
+  set_time_limit(120s)
+  with_server(() => {
+    var depot = Depot { present: [person("admin", is_admin: true)] }
+    for step in steps {
+      depot.take_step(step)
+      depot.check_access()
+    }
+
+    // However it got here, the newest admin can remove everyone else.
+    while depot.present.size > 1 {
+      newest = depot.present.find_last_where(it => it.is_admin) else panic("no admin is left")
+      depot.try_removal(newest, if newest == 0 { 1 } else { 0 })
+      depot.check_access()
+    }
   })
 }
