@@ -1,8 +1,12 @@
 # Notes
 
 ## Open questions about the spec
-- **How does an admin lose access?** They don't. Admins come only from the server's settings, and one
-  can't remove another, or reset their password. A later admin could be allowed to remove an earlier.
+- **Should the accounts that a removed admin added go with them?** They stay, since the crews need
+  them. But that admin chose their first passwords, and may have added one for their own use. So
+  whoever removes an admin should go through the list of members too.
+- **Which of two admins is the earlier, in data from before their order was recorded?** The one with
+  the earlier time in their id, since that's all that the data has. It's the wrong one if the clock
+  was set back past the first before the second was added. An admin who's added now can remove both.
 
 ## Rules that must always hold
 1. Closing the valves that a pack names leaves no open path out of the broken section.
@@ -18,9 +22,14 @@
    else in those lists. So does each of its fallbacks.
 9. An upload that's accepted is linked to every asset that it named, and one that's refused changes
    nothing.
+10. The newest admin can never be removed, and a removed admin sees nothing.
 
 ## Other rules
 - A water network's plans are sensitive, so nobody can sign up. An admin adds crews and records staff.
+- An admin may remove any admin who was added before them, whatever the clock said. Removing oneself
+  or a later admin gets 403.
+- Admins come only from the server's settings, and each name works there once, in any case of letters.
+  So a removed admin isn't added back, and one who forgets their password needs a new name.
 - Ids and junction names are 1 to 64 letters, digits, `-` or `_`, and case matters.
 - An asset's kind can't change, and one with an open break can't be removed. Both get 409.
 - Saving a valve again doesn't clear its stuck mark. But one that's removed and added again is a new
@@ -61,4 +70,4 @@
   All crews share the one quota of breaks, so when it's full nobody can report until some are closed.
 - A pack gets 507 if it takes over 1 GiB to build, as one with 6,000,000 links does, counting its
   fallbacks'. Removing a file gets 422 if it takes over a second, as one with 400,000 links does.
-- A member who forgets their password is removed and added again.
+- A crew or one of the records staff who forgets their password is removed and added again.

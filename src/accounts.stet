@@ -1,12 +1,14 @@
 // Logging in, and the accounts that an admin keeps. Nobody can sign up, since the network's plans
 // aren't public.
+import error
 import json { Json }
 import server/account
 import server/http { Anyone, Created, NoLimit, Reply, Request, Response, SignedIn, Staff }
 import server/members
+import server/saved_state { Tx }
 import server/verbs { Verbs }
 import ./roles { Role }
-import ./state { database }
+import ./state { database, State }
 
 pub fn add_routes(edit router: http.Router<Text>) {
   router.write("POST /logout", log_out)
@@ -57,7 +59,7 @@ fn list(_: Staff<Text>) -> MemberList {
   MemberList { members: database.members().list().items.map(member => view_of(member)) }
 }
 
-// Admins come only from the server's settings, since one admin can't remove another.
+// Admins come only from the server's settings, or one could add another and so remove the newest.
 table NewRole | role: Role {
   crew        | :crew
   records     | :records
@@ -76,8 +78,28 @@ fn add(admin: Staff<Text>, request: Request, new: NewMember) -> Response {
 }
 
 fn remove(admin: Staff<Text>, request: Request, id: Str) -> Response {
-  database.write(request, admin, (_, tx) => {
-    members.remove_account(edit tx, id, members.as_staff(admin), database)
+  database.write(request, admin, (state, tx) => {
+    remove_member(state, edit tx, id)
     http.empty(204)
   })
 }
+
+pub fn remove_member(state: State, edit tx: Tx, id: Text) {
+  // Only an admin removes anyone, and the newest admin is never removed.
+  claim before members.remove_account(_, removed, _, _) {
+    is_admin(old tx, (old tx).user_id)
+      and if is_admin(old tx, removed) {
+        any later: Text {
+          is_admin(old tx, later) and state.seniority.is_earlier(removed, later)
+        }
+      }
+  }
+
+  is_outranked = is_admin(tx, id) and not state.seniority.is_earlier(id, tx.user_id)
+  if is_outranked or not is_admin(tx, tx.user_id) { fail error.forbidden(code: "outranked") }
+
+  // `members.as_staff` wouldn't let one admin remove another.
+  members.remove_account(edit tx, id, members.allowed_by_app(), database)
+}
+
+fn is_admin(tx: Tx, id: Str) -> Bool { tx.members.get(id)?.role == Role.admin.level }

@@ -1,5 +1,8 @@
+import tasks
 import server/scenarios { move_clock, power_loss, start, TestClient }
-import ./scenes { add_member, hire, save_assets, try_login, with_server }
+import ./scenes {
+  add_member, hire, path_of, restart_with_admin, save_assets, try_login, with_server,
+}
 
 with scenarios
 
@@ -37,17 +40,8 @@ test "a new password ends the old one, and its sessions" {
   })
 }
 
-fn restart_with_admin(name: Str) {
-  start(["ADMIN_NAME={name}", "ADMIN_PASSWORD={name} password"])
-}
-
 fn members_seen_by(admin: TestClient) -> List<MemberView> {
   json.decode<MemberList>(admin.get("/members").body).members
-}
-
-fn path_of(name: Str, admin: TestClient) -> Text {
-  [member] = members_seen_by(admin).filter(it => it.name == name) else panic("not one member")
-  "/members/{member.id}"
 }
 
 test "a later admin removes an earlier one for good" {
@@ -67,6 +61,27 @@ test "a later admin removes an earlier one for good" {
     expect admin.get("/assets").status() == 401
     expect try_login("admin", "admin password").status() == 401
     expect members_seen_by(bea).map(member => member.name) == ["bea"]
+  })
+}
+
+test "when admins remove each other at the same time, the newest is left" {
+  with_server(() => {
+    for name in ["bea", "cy"] { restart_with_admin(name) }
+    (admin, bea, cy) = (scenes.log_in("admin"), scenes.log_in("bea"), scenes.log_in("cy"))
+    paths = ["admin", "bea", "cy"].map(name => path_of(name, cy))
+    replies = simulate(only: [], () => tasks.map_index(4, i => match i {
+      0 => bea.delete(paths[0])
+      1 => cy.delete(paths[1])
+      2 => bea.delete(paths[2])
+      else => admin.delete(paths[2])
+    }))
+
+    statuses = replies.map(reply => reply.status())
+    expect statuses[0] is 204 | 401 | 403 and statuses[1] == 204
+    expect statuses[2..].all(status => status is 401 | 403)
+    expect members_seen_by(cy).map(member => member.name)
+      == if statuses[0] == 204 { ["cy"] } else { ["admin", "cy"] }
+    expect cy.delete(paths[1]).status() == 404
   })
 }
 

@@ -21,6 +21,9 @@ claim before http.Router.adds(_, route, _) {
   route.entry is :credential | :staff or route.text == "POST /login" or route.text == "GET /healthz"
 }
 
+// So what `remove_member` claims is true of every route.
+claim never uses members.remove_account except [accounts.remove_member]
+
 fn add_routes(edit router: http.Router<Text>) {
   accounts.add_routes(edit router)
   asset_routes.add_routes(edit router)
@@ -46,7 +49,14 @@ fn main() {
   // Check the settings first, since opening the data may upgrade it, and that can't be undone.
   http_config.validate(host)
   with saved_state.Store = database.open(saved_state.Options { files: file_routes.quota }) {
-    members.add_admin_from_env("ADMIN_NAME", "ADMIN_PASSWORD", database, role: Role.admin.level)
+    members.add_admin_from_env_with(
+      "ADMIN_NAME",
+      "ADMIN_PASSWORD",
+      database,
+      role: Role.admin.level,
+      (draft, admin) => draft.state.seniority.add_newest(admin.id),
+    )
+
     database.change(rules.no_caller(), (state, _) => state.mark_broken_valves())
     cores.each(config.core_count(port), _ => {
       http.serve(

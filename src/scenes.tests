@@ -1,10 +1,14 @@
 // Helpers for the scenes, which run the real server on a simulated network, disk and clock.
 import json
-import server/scenarios { Reply, TestClient, anonymous, as_user }
+import server/scenarios { Reply, TestClient, anonymous, as_user, start }
 import ./main
 
 pub fn with_server(scene: fn()) {
   scenarios.run(main.main, settings: ["ADMIN_NAME=admin", "ADMIN_PASSWORD=admin password"], scene)
+}
+
+pub fn restart_with_admin(name: Str) {
+  start(["ADMIN_NAME={name}", "ADMIN_PASSWORD={name} password"])
 }
 
 pub fn try_login(name: Str, password: Str) -> Reply {
@@ -18,6 +22,18 @@ pub fn log_in(name: Str) -> TestClient {
 pub fn add_member(admin: TestClient, name: Str, role: Str) -> Reply {
   member = json.object().put("name", name).put("password", "{name} password").put("role", role)
   admin.post("/members", member.finish())
+}
+
+// Returns the path that removes the member who has this name.
+pub fn path_of(name: Str, admin: TestClient) -> Text {
+  listed = admin.get("/members")
+  for at in 0..listed.int_at("members.size") {
+    if listed.text_at("members.{at}.name") == name {
+      return "/members/{listed.text_at("members.{at}.id")}"
+    }
+  }
+
+  panic("no such member")
 }
 
 // Adds a member in this role, and logs them in.

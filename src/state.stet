@@ -4,6 +4,7 @@ import server/store
 import ./archive { Archive, FileId }
 import ./network { AssetId, Network }
 import ./roles { Role }
+import ./seniority { Seniority }
 
 pub type Note = Text where it.size <= 2_000, "must be at most 2,000 bytes"
 
@@ -20,6 +21,7 @@ pub type State {
   pub network: Network = Network(),
   pub archive: Archive = Archive(),
   pub breaks: store.Table<Text, Break, store.InMemory, BreakIndexes> = store.Table(),
+  pub seniority: Seniority = Seniority(),
 }
 
 pub State is store.Tables
@@ -31,7 +33,8 @@ pub State is saved_state.Stored {
   keeps_files = true
 
   fn rules(before: State, after: State, edit tx: Tx) {
-    State { network, archive, breaks } = after  // A new table won't compile until it's listed here.
+    // A new table won't compile until it's listed here.
+    State { network, archive, breaks, seniority } = after
     keeps_records = tx.role >= Role.records.level
 
     assets_by_staff = network.assets.all_changes(before.network.assets, (_, _, _) => keeps_records)
@@ -70,6 +73,10 @@ pub State is saved_state.Stored {
     kept_stuck =
       tx.keeps_rule("a valve with an open break is marked as stuck", marks_hold(before, after))
     proved require kept_stuck
+
+    order_is_fixed = seniority.numbers.all_old_rows(before.seniority.numbers, _ => false)
+    kept_order = tx.keeps_rule("an admin keeps their number", order_is_fixed)
+    proved require kept_order
 
     tx.guard_rule(
       "at most 100,000 breaks are open",

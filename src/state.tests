@@ -104,6 +104,13 @@ test "an older store's broken valves are marked as stuck, and nothing else is" {
     == [("V1", Moment.from_seconds(1)), ("V2", Moment.epoch())]
 }
 
+test "an admin keeps their number" {
+  var before = sample()
+  before.seniority.add_newest("bea")
+  expect is_allowed(:admin, state => state.seniority.add_newest("abe"), before)
+  expect not is_allowed(:admin, state => state.seniority = Seniority(), before)
+}
+
 test "at most 100,000 breaks are open" {
   set_time_limit(120s)
   expect is_allowed(:crew, state => for n in 1..100_000 { add_break(edit state, n, "M1") })

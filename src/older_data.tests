@@ -1,0 +1,81 @@
+// These scenes start the server on data that an older build wrote, which today's routes couldn't.
+import server/http
+import server/members
+import server/saved_state { Tx }
+import server/scenarios { move_clock, start }
+import server/store
+import ./archive { Archive }
+import ./main
+import ./network { Network }
+import ./roles { Role }
+import ./scenes { log_in, path_of, restart_with_admin, try_login }
+import ./state { Break, BreakIndexes }
+
+with scenarios
+
+// The tables as they were before admins had numbers.
+type OldState {
+  network: Network = Network(),
+  archive: Archive = Archive(),
+  breaks: store.Table<Text, Break, store.InMemory, BreakIndexes> = store.Table(),
+}
+
+OldState is store.Tables
+
+OldState is saved_state.Stored {
+  keeps_members = true
+  keeps_files = true
+
+  fn rules(_before: OldState, _after: OldState, edit _tx: Tx) {}
+}
+
+const old_database = saved_state.Database<OldState>.new()
+
+fn old_main() {
+  with saved_state.Store = old_database.open() {
+    members.add_admin_from_env("ADMIN_NAME", "ADMIN_PASSWORD", old_database, role: Role.admin.level)
+    http.serve(
+      "127.0.0.1",
+      scenarios.port,
+      http.Config {},
+      request => members.identify_caller(request, old_database.members()),
+      http.coded_errors,
+      router => router.health("/healthz", () => true),
+      store: old_database.upkeep(),
+    )
+  }
+}
+
+fn either_build() -> u8 {
+  if Env.get("BUILD") != "old" { return main.main() }
+  old_main() catch _ { return 1 }
+  0
+}
+
+// The scene begins on the old build, and `upgrade` starts today's.
+fn with_old_server(scene: fn()) {
+  settings = ["BUILD=old", "ADMIN_NAME=admin", "ADMIN_PASSWORD=admin password"]
+  scenarios.run(either_build, settings: settings, scene)
+}
+
+fn upgrade() { start(["BUILD=new"]) }
+
+test "an older store's admins keep their order, and a new one comes after them all" {
+  with_old_server(() => {
+    for name in ["zoe", "bea"] { restart_with_admin(name) }
+    upgrade()
+    move_clock(-1h)
+    restart_with_admin("abe")
+
+    in_order = ["admin", "zoe", "bea", "abe"]
+    (by, whom) = (each(0..4), each(0..4))
+    (remover, leaver) = (log_in(in_order[by]), log_in(in_order[whom]))
+    reply = remover.delete(path_of(in_order[whom], remover))
+    expect reply.status() == if whom < by { 204 } else { 403 }
+
+    restart_with_admin(in_order[whom])
+    expect leaver.get("/assets").status() == if whom < by { 401 } else { 200 }
+    login = try_login(in_order[whom], "{in_order[whom]} password")
+    expect login.status() == if whom < by { 401 } else { 200 }
+  })
+}
