@@ -1,7 +1,7 @@
 import tasks
-import server/scenarios { Reply, TestClient }
+import server/scenarios { TestClient }
 import ./samples { archive_from, distances, flood, id_set, linked_to, network_from, Paper, Piece }
-import ./scenes { hire, log_in, report_break, save_assets, send_file, with_server }
+import ./scenes { hire, listed, log_in, report_break, save_assets, send_file, with_server }
 
 with scenarios
 
@@ -20,11 +20,6 @@ fn set_up_street(admin: TestClient) -> Text {
   }
 
   "/breaks/{report_break(admin, "M1").text_at("id")}/pack"
-}
-
-// Joins one field of each item in a list.
-fn listed(reply: Reply, list: Str, field: Str = "id") -> Text {
-  List.filled_by(reply.int_at("{list}.size"), at => reply.text_at("{list}.{at}.{field}")).join(" ")
 }
 
 test "a pack has the section's files, and then those for one more failed valve" {

@@ -1,19 +1,22 @@
 // These scenes start the server on data that an older build wrote, which today's routes couldn't.
 import server/http
 import server/members
+import server/rules
 import server/saved_state { Tx }
-import server/scenarios { move_clock, start }
+import server/scenarios { anonymous, move_clock, start, stored_rows }
 import server/store
+import server/verbs { Verbs }
 import ./archive { Archive }
 import ./main
 import ./network { Network }
 import ./roles { Role }
-import ./scenes { log_in, path_of, restart_with_admin, try_login }
+import ./samples { network_of, street }
+import ./scenes { listed, log_in, path_of, restart_with_admin, try_login }
 import ./state { Break, BreakIndexes }
 
 with scenarios
 
-// The tables as they were before admins had numbers.
+// The tables as they were before admins had numbers, with none of today's rules.
 type OldState {
   network: Network = Network(),
   archive: Archive = Archive(),
@@ -31,6 +34,19 @@ OldState is saved_state.Stored {
 
 const old_database = saved_state.Database<OldState>.new()
 
+// Saves README.md's street with breaks on M1 and V1, but leaves V1 with no stuck mark.
+fn save_street(_: http.Anyone<http.NoLimit>, request: http.Request) -> http.Response {
+  old_database.write(request, rules.no_caller(), (state, tx) => {
+    for (id, asset) in network_of(street).assets.all().to_list() {
+      _ = state.network.save(id, asset)
+    }
+
+    state.breaks.insert("first", Break { asset: "M1", note: "", reported_at: tx.now })
+    state.breaks.insert("second", Break { asset: "V1", note: "", reported_at: tx.now })
+    http.empty(204)
+  })
+}
+
 fn old_main() {
   with saved_state.Store = old_database.open() {
     members.add_admin_from_env("ADMIN_NAME", "ADMIN_PASSWORD", old_database, role: Role.admin.level)
@@ -40,7 +56,7 @@ fn old_main() {
       http.Config {},
       request => members.identify_caller(request, old_database.members()),
       http.coded_errors,
-      router => router.health("/healthz", () => true),
+      router => router.write("POST /street", save_street),
       store: old_database.upkeep(),
     )
   }
@@ -77,5 +93,17 @@ test "an older store's admins keep their order, and a new one comes after them a
     expect leaver.get("/assets").status() == if whom < by { 401 } else { 200 }
     login = try_login(in_order[whom], "{in_order[whom]} password")
     expect login.status() == if whom < by { 401 } else { 200 }
+  })
+}
+
+test "a broken valve that older data left unmarked doesn't end the trace" {
+  with_old_server(() => {
+    expect anonymous().post("/street", "").status() == 204
+    expect stored_rows("breaks").size == 2 and stored_rows("network.stuck_since").is_empty()
+
+    upgrade()
+    got = log_in("admin").get("/breaks/first/pack?allowance=0")
+    expect listed(got, "section") == "M1 V1 TANK" and listed(got, "valves") == "V2"
+    expect got.json_at("is_isolated") == "false"
   })
 }

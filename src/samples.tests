@@ -24,6 +24,11 @@ pub fn network_of(assets: [Str]) -> Network {
   built
 }
 
+// The street in README.md.
+pub const street: List<Str> = [
+  "TANK supply A", "V1 valve A B", "M1 main B C", "V2 valve C D", "M2 main D E", "V3 valve E F",
+]
+
 pub fn label(text: Str) -> Label { Label.of(text) else panic("not a label") }
 
 // There are few places, so that generated networks have loops and parallel valves.

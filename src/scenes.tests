@@ -60,3 +60,8 @@ pub fn send_file(client: TestClient, name: Str, kind: Str, assets: [Str], conten
 pub fn report_break(client: TestClient, asset: Str) -> Reply {
   client.post("/breaks", json.object().put("asset", asset).finish())
 }
+
+// Joins one field of each item in a list.
+pub fn listed(reply: Reply, list: Str, field: Str = "id") -> Text {
+  List.filled_by(reply.int_at("{list}.size"), at => reply.text_at("{list}.{at}.{field}")).join(" ")
+}
