@@ -25,6 +25,7 @@ pub data Manifest is Json {
   is_isolated: Bool,
   section: List<AssetView>,
   valves: List<AssetView>,
+  valves_without_card: List<AssetId>,
   fallbacks: List<Fallback>,
   files: List<Entry>,
   omitted: List<Entry>,
@@ -38,6 +39,7 @@ pub data Fallback {
   is_isolated: Bool,
   section: List<AssetView>,
   valves: List<AssetView>,
+  valves_without_card: List<AssetId>,
 }
 
 pub type Need = essential | fallback
@@ -114,10 +116,17 @@ pub fn build(state: State, id: Str, reported: Break, allowance: Size, now: Momen
     }
   }
 
+  // It names just the valves to close that have no card, and so does each fallback.
+  claim are_without_card(state, result.valves, result.valves_without_card)
+  claim every fallback in result.fallbacks {
+    are_without_card(state, fallback.valves, fallback.valves_without_card)
+  }
+
   chosen = pack.build(state.network, state.archive, reported.asset, allowance)
   Pack { section, essential_files, fallback_files, .. } = chosen
   is_isolated = not has_supply(state, section)
   first_valves = Set.of(section.boundary)
+  valves = views_of(state, section.boundary)
 
   manifest = Manifest {
     reported: break_view(id, reported),
@@ -127,7 +136,8 @@ pub fn build(state: State, id: Str, reported: Break, allowance: Size, now: Momen
     is_complete: chosen.is_complete(),
     is_isolated,
     section: views_of(state, section.inside),
-    valves: views_of(state, section.boundary),
+    valves,
+    valves_without_card: without_card(state, valves),
     fallbacks: chosen.fallbacks.map(zone => {
       fallback_for(state, chosen, zone, first_valves, is_isolated)
     }),
@@ -155,15 +165,31 @@ fn fallback_for(
   proved require every id: AssetId { first_valves.has(id) == chosen.section.boundary.has(id) }
   proved require is_section_isolated == not holds_supply(state.network, chosen.section)
   claim describes(state, chosen, zone, result)
+  claim are_without_card(state, result.valves, result.valves_without_card)
 
   next_valves = zone.boundary.filter(valve => not first_valves.has(valve))
+  valves = views_of(state, next_valves)
   Fallback {
     if_fails: zone.boundary.filter(valve => first_valves.has(valve)),
     is_complete: has_every_file(state, chosen, zone.inside + next_valves),
     is_isolated: is_section_isolated and not has_supply(state, zone),
     section: views_of(state, zone.inside),
-    valves: views_of(state, next_valves),
+    valves,
+    valves_without_card: without_card(state, valves),
   }
+}
+
+fn without_card(state: State, valves: [AssetView]) -> List<AssetId> {
+  proved require every valve in valves { valve.is_true(state) }
+  claim are_without_card(state, valves, result)
+
+  valves.filter(valve => not shows_card(state, valve)).map(valve => valve.id)
+}
+
+fn shows_card(state: State, valve: AssetView) -> Bool {
+  claim if valve.is_true(state) { result == has_card(state, valve.id) }
+
+  valve.files.any(file => state.archive.document(file).kind == :valve_card)
 }
 
 fn has_supply(state: State, zone: Zone) -> Bool {

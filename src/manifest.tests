@@ -276,3 +276,59 @@ test "a small tablet loses the last files, and its manifest says what that costs
   expect_last_files_lost(pieces, papers)
   expect_last_files_lost(pieces, a_paper_each(pieces))
 }
+
+// Saves README.md's street, with no files. Reports a break, and returns the path of its pack.
+fn set_up_bare_street(admin: TestClient, broken: Str = "M1") -> Text {
+  expect save_assets(admin, samples.street).status() == 204
+  "/breaks/{report_break(admin, broken).text_at("id")}/pack"
+}
+
+test "a pack and each fallback name their own valves that have no card" {
+  with_server(() => {
+    admin = log_in("admin")
+    got = admin.get("{set_up_bare_street(admin)}?allowance=0")
+    expect got.json_at("valves_without_card") == `["V1","V2"]`
+    expect got.json_at("is_complete") == "true"
+    expect listed(got, "fallbacks", "if_fails.0") == "V1 V2"
+    expect got.json_at("fallbacks.0.valves_without_card") == "[]"
+    expect got.json_at("fallbacks.1.valves_without_card") == `["V3"]`
+
+    path = "{set_up_bare_street(admin, "M2")}?allowance=0"
+    _ = admin.put("/assets/V3/stuck", "")
+    expect admin.get(path).json_at("valves_without_card") == `["V2"]`
+  })
+}
+
+test "a photo isn't a card, and a card that doesn't fit still is" {
+  with_server(() => {
+    admin = log_in("admin")
+    path = set_up_bare_street(admin)
+    _ = send_file(admin, "v1.txt", "valve_card", ["V1"], "12 turns")
+    _ = send_file(admin, "v2.jpg", "site_photo", ["V2"], "the cover")
+    for (allowance, is_complete) in [(17, true), (0, false)] {
+      got = admin.get("{path}?allowance={allowance}")
+      expect got.json_at("is_complete") == "{is_complete}"
+      expect got.json_at("valves_without_card") == `["V2"]`
+    }
+  })
+}
+
+fn model_without_card(valves: [AssetView], papers: [Paper], piece_count: Size) -> List<AssetId> {
+  cards = papers.filter(paper => paper.kind == :valve_card)
+  carded = cards.flat_map(card => card.assets(piece_count))
+  valves.map(valve => valve.id).filter(id => not carded.has(id))
+}
+
+test "the valves without a card are those that no card is linked to" (
+  broken: Piece,
+  others: FewPieces,
+  papers: FewPapers,
+  allowance: u8,
+) {
+  pieces = [broken] + others
+  got = manifest_of(pieces, papers, allowance)
+  expect got.valves_without_card == model_without_card(got.valves, papers, pieces.size)
+  for fallback in got.fallbacks {
+    expect fallback.valves_without_card == model_without_card(fallback.valves, papers, pieces.size)
+  }
+}

@@ -100,6 +100,16 @@ spec fn essential_bytes(entries: [Entry]) -> Int {
   entries.sum(entry => if entry.need == :essential { entry.bytes } else { 0 })
 }
 
+spec fn has_card(state: State, valve: AssetId) -> Bool {
+  any file: FileId {
+    state.archive.is_linked(valve, file) and state.archive.documents.row(file)?.kind == :valve_card
+  }
+}
+
+spec fn are_without_card(state: State, valves: [AssetView], listed: [AssetId]) -> Bool {
+  listed == valves.filter(valve => not has_card(state, valve.id)).map(valve => valve.id)
+}
+
 // What the water reaches once the crew has turned to this fallback, and the valves that they close.
 spec fn Manifest.section_after(self, fallback: Fallback) -> [AssetView] {
   @section + @valves.filter(valve => fallback.if_fails.has(valve.id)) + fallback.section

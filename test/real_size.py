@@ -70,6 +70,7 @@ def check_many_valves():
     save_assets(valves + [{"id": "SPUR", "kind": "main", "ends": ["HUB", "TIP"]}])
     pack = pack_for("SPUR", 50_000)
     assert len(pack["valves"]) == count and len(pack["fallbacks"]) == count // 2 + 1
+    assert pack["valves_without_card"] == [valve["id"] for valve in pack["valves"]]
     assert pack["used_bytes"] == 50_000 and pack["omitted"] == []
 
 
