@@ -10,7 +10,12 @@ fn set_up_depot(name: Str) -> Customer {
   admin = log_in("admin")
   (clerk, crew) = (hire("{name}-clerk", "records"), hire("{name}-crew", "crew"))
   (pipe, valve) = ("{name}-main", "{name}-valve")
-  _ = save_assets(clerk, ["{valve} valve B C", "{pipe} main A B", "{name}-spur main C D"])
+  (a, b, c, d) = ("{name}-A", "{name}-B", "{name}-C", "{name}-D")
+  _ = save_assets(clerk, [
+    "{valve} valve {b} {c}",
+    "{pipe} main {a} {b}",
+    "{name}-spur main {c} {d}",
+  ])
   card = send_file(clerk, "{name}.pdf", "valve_card", [valve], "{name}'s card").text_at("id")
   _ = clerk.put("/assets/{pipe}/files/{card}", "")
   _ = crew.put("/assets/{valve}/stuck", "")

@@ -26,6 +26,7 @@ pub data Manifest is Json {
   section: List<AssetView>,
   valves: List<AssetView>,
   valves_without_card: List<AssetId>,
+  loose_ends: List<Junction>,
   fallbacks: List<Fallback>,
   files: List<Entry>,
   omitted: List<Entry>,
@@ -40,6 +41,7 @@ pub data Fallback {
   section: List<AssetView>,
   valves: List<AssetView>,
   valves_without_card: List<AssetId>,
+  loose_ends: List<Junction>,
 }
 
 pub type Need = essential | fallback
@@ -122,6 +124,12 @@ pub fn build(state: State, id: Str, reported: Break, allowance: Size, now: Momen
     are_without_card(state, fallback.valves, fallback.valves_without_card)
   }
 
+  // It names just the loose ends of its section. A fallback names those of what it adds to that.
+  claim are_loose_ends(state.network, result.section, result.loose_ends)
+  claim every fallback in result.fallbacks {
+    are_loose_ends(state.network, result.added_by(fallback), fallback.loose_ends)
+  }
+
   chosen = pack.build(state.network, state.archive, reported.asset, allowance)
   Pack { section, essential_files, fallback_files, .. } = chosen
   is_isolated = not has_supply(state, section)
@@ -138,6 +146,7 @@ pub fn build(state: State, id: Str, reported: Break, allowance: Size, now: Momen
     section: views_of(state, section.inside),
     valves,
     valves_without_card: without_card(state, valves),
+    loose_ends: loose_ends_in(state.network, section),
     fallbacks: chosen.fallbacks.map(zone => {
       fallback_for(state, chosen, zone, first_valves, is_isolated)
     }),
@@ -150,6 +159,7 @@ pub fn build(state: State, id: Str, reported: Break, allowance: Size, now: Momen
   proof files_match(state, section, manifest.section, manifest.valves)
   proof joins_distinct(manifest.files, manifest.omitted)
   proof fallbacks_are_shown(state, chosen, manifest)
+  proof loose_ends_are_shown(state, chosen, manifest)
   manifest
 }
 
@@ -166,6 +176,7 @@ fn fallback_for(
   proved require is_section_isolated == not holds_supply(state.network, chosen.section)
   claim describes(state, chosen, zone, result)
   claim are_without_card(state, result.valves, result.valves_without_card)
+  claim lists_loose_junctions(state.network, zone, result.loose_ends)
 
   next_valves = zone.boundary.filter(valve => not first_valves.has(valve))
   valves = views_of(state, next_valves)
@@ -176,7 +187,16 @@ fn fallback_for(
     section: views_of(state, zone.inside),
     valves,
     valves_without_card: without_card(state, valves),
+    loose_ends: loose_ends_in(state.network, zone),
   }
+}
+
+// A fallback's zone lacks the near ends of `if_fails`, but those meet the section, so none is
+// loose.
+fn loose_ends_in(network: Network, zone: Zone) -> List<Junction> {
+  claim lists_loose_junctions(network, zone, result)
+
+  zone.junctions.keys().filter(junction => network.is_loose(junction)).sorted()
 }
 
 fn without_card(state: State, valves: [AssetView]) -> List<AssetId> {

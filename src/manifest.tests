@@ -332,3 +332,65 @@ test "the valves without a card are those that no card is linked to" (
     expect fallback.valves_without_card == model_without_card(fallback.valves, papers, pieces.size)
   }
 }
+
+test "a pack names the loose end that a misspelled or missing valve leaves" {
+  with_server(() => {
+    admin = log_in("admin")
+    path = "{set_up_bare_street(admin)}?allowance=0"
+    for list in ["loose_ends", "fallbacks.0.loose_ends", "fallbacks.1.loose_ends"] {
+      expect admin.get(path).json_at(list) == "[]"
+    }
+
+    slip = if each(true, false) {
+      save_assets(admin, ["V1 valve A b"])
+    } else {
+      admin.delete("/assets/V1")
+    }
+
+    got = admin.get(path)
+    expect slip.status() == 204 and got.json_at("loose_ends") == `["B"]`
+    expect listed(got, "valves") == "V2" and got.json_at("is_isolated") == "true"
+
+    _ = save_assets(admin, ["M3 main C a", "M4 main C Z"])
+    expect admin.get(path).json_at("loose_ends") == `["B","Z","a"]`
+  })
+}
+
+test "a valve's far end is its fallback's loose end, and the pack's once the valve is stuck" {
+  with_server(() => {
+    admin = log_in("admin")
+    path = "{set_up_bare_street(admin, "M2")}?allowance=0"
+    got = admin.get(path)
+    expect got.json_at("loose_ends") == "[]" and listed(got, "fallbacks", "if_fails.0") == "V2 V3"
+    expect got.json_at("fallbacks.1.section") == "[]"
+    expect got.json_at("fallbacks.1.loose_ends") == `["F"]`
+
+    _ = admin.put("/assets/V3/stuck", "")
+    expect admin.get(path).json_at("loose_ends") == `["F"]`
+  })
+}
+
+// Places are in the order of their names.
+fn model_loose_ends(pieces: [Piece], assets: Set<Text>) -> List<Str> {
+  samples.Place.all
+    .filter(place => {
+      meeting = List
+        .filled_by(pieces.size, at => at)
+        .filter(at => pieces[at].from == place or pieces[at].to == place)
+      meeting is [only] and assets.has("A{only}")
+    })
+    .map(place => place.name)
+}
+
+test "the loose ends are the places that just one piece reaches" (
+  broken: Piece,
+  others: FewPieces,
+) {
+  pieces = [broken] + others
+  got = manifest_of(pieces, [], 0)
+  expect got.loose_ends.map(end => end[..]) == model_loose_ends(pieces, flood(pieces, 0).inside)
+  for fallback in got.fallbacks {
+    own = ids(fallback.section).union(id_set(fallback.if_fails))
+    expect fallback.loose_ends.map(end => end[..]) == model_loose_ends(pieces, own)
+  }
+}

@@ -59,6 +59,29 @@ pub fn Network.assets_at(self, junction: Junction) -> List<(AssetId, Asset)> {
   @assets.all_with_key(it => it.end, junction).to_list()
 }
 
+// Whether just one asset has an end here. That's a dead end, or else a slip in the records.
+pub fn Network.is_loose(self, junction: Junction) -> Bool {
+  claim result == @has_one_asset_at(junction)
+
+  count = @assets.count_by(it => it.end, junction)
+  spec meeting = @assets.rows_with(it => it.end, junction).keys()
+  prove every id: AssetId {
+    meeting.has(id) == (@assets.row(id) is some(asset) and asset.ends.has(junction))
+  }
+
+  prove if meeting.size > 0 { meeting.has(meeting[0]) }
+  prove if meeting.size > 1 { meeting.has(meeting[1]) and meeting[0] != meeting[1] }
+  count == 1
+}
+
+pub spec fn Network.has_one_asset_at(self, junction: Junction) -> Bool {
+  any only: AssetId {
+    every id: AssetId {
+      (@assets.row(id) is some(asset) and asset.ends.has(junction)) == (id == only)
+    }
+  }
+}
+
 // Adds an asset, or moves its ends. Returns false if the id belongs to another kind of asset.
 pub fn Network.save(edit self, id: AssetId, take asset: Asset) -> Bool {
   claim result == if (old @assets).row(id) is some(saved) { saved.kind == asset.kind } else { true }

@@ -100,6 +100,18 @@ spec fn essential_bytes(entries: [Entry]) -> Int {
   entries.sum(entry => if entry.need == :essential { entry.bytes } else { 0 })
 }
 
+spec fn are_loose_ends(network: Network, assets: [AssetView], listed: [Junction]) -> Bool {
+  opaque
+  is_in_byte_order(listed) and every junction: Junction {
+    listed.has(junction) == (reaches(assets, junction) and network.has_one_asset_at(junction))
+  }
+}
+
+// It's strict, so no junction comes twice.
+spec fn is_in_byte_order(junctions: [Junction]) -> Bool {
+  every at in 1..junctions.size { junctions[at - 1] < junctions[at] }
+}
+
 spec fn has_card(state: State, valve: AssetId) -> Bool {
   any file: FileId {
     state.archive.is_linked(valve, file) and state.archive.documents.row(file)?.kind == :valve_card
@@ -107,12 +119,18 @@ spec fn has_card(state: State, valve: AssetId) -> Bool {
 }
 
 spec fn are_without_card(state: State, valves: [AssetView], listed: [AssetId]) -> Bool {
+  opaque
   listed == valves.filter(valve => not has_card(state, valve.id)).map(valve => valve.id)
 }
 
 // What the water reaches once the crew has turned to this fallback, and the valves that they close.
 spec fn Manifest.section_after(self, fallback: Fallback) -> [AssetView] {
   @section + @valves.filter(valve => fallback.if_fails.has(valve.id)) + fallback.section
+}
+
+// The fallback's own section, and the valves in its `if_fails`.
+spec fn Manifest.added_by(self, fallback: Fallback) -> [AssetView] {
+  @valves.filter(valve => fallback.if_fails.has(valve.id)) + fallback.section
 }
 
 spec fn Manifest.valves_after(self, fallback: Fallback) -> [AssetView] {

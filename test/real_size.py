@@ -57,6 +57,7 @@ def check_long_main():
 
     pack = pack_for(label("M", 0), 49_999)
     assert len(pack["section"]) == SIZE and len(pack["files"]) == 499
+    assert pack["loose_ends"] == [label("J", 0), label("J", SIZE)]
     assert not pack["is_complete"] and [file["name"] for file in pack["omitted"]] == ["499.pdf"]
 
 
@@ -71,6 +72,9 @@ def check_many_valves():
     pack = pack_for("SPUR", 50_000)
     assert len(pack["valves"]) == count and len(pack["fallbacks"]) == count // 2 + 1
     assert pack["valves_without_card"] == [valve["id"] for valve in pack["valves"]]
+    assert pack["loose_ends"] == ["TIP"]
+    loose_ends = {end for fallback in pack["fallbacks"] for end in fallback["loose_ends"]}
+    assert loose_ends == {label("J", 0), label("J", SIZE)} | {f"END{n}" for n in range(0, count, 2)}
     assert pack["used_bytes"] == 50_000 and pack["omitted"] == []
 
 

@@ -369,3 +369,95 @@ proof fn fallback_backs_up(
     joined_is_smallest(state, broken, failed, first, zone, section, valves)
   }
 }
+
+proof fn loose_ends_are_shown(state: State, chosen: Pack, manifest: Manifest) {
+  require manifest.shows(state, chosen.section)
+  require covers_each_failure(state.network, chosen.section, chosen.fallbacks)
+  require adds_nothing_needless(state.network, chosen.section, chosen.fallbacks)
+  require lists_loose_junctions(state.network, chosen.section, manifest.loose_ends)
+  require manifest.fallbacks.size == chosen.fallbacks.size
+  require every at, fallback in manifest.fallbacks {
+    draws(state, chosen.section, chosen.fallbacks[at], fallback)
+      and lists_loose_junctions(state.network, chosen.fallbacks[at], fallback.loose_ends)
+  }
+
+  claim are_loose_ends(state.network, manifest.section, manifest.loose_ends)
+  claim every fallback in manifest.fallbacks {
+    are_loose_ends(state.network, manifest.added_by(fallback), fallback.loose_ends)
+  }
+
+  prove are_loose_ends(state.network, manifest.section, manifest.loose_ends) by {
+    section_is_shown(
+      state, manifest.reported.asset, chosen.section, manifest.section, manifest.valves,
+    )
+  }
+
+  prove every at, fallback in manifest.fallbacks {
+    are_loose_ends(state.network, manifest.added_by(fallback), fallback.loose_ends)
+  } by {
+    fallback_has_loose_ends(state, chosen.section, chosen.fallbacks[at], manifest, fallback)
+  }
+}
+
+proof fn fallback_has_loose_ends(
+  state: State,
+  first: Zone,
+  zone: Zone,
+  manifest: Manifest,
+  fallback: Fallback,
+) {
+  require manifest.shows(state, first), is_next_to(state.network, first, zone)
+  require draws(state, first, zone, fallback)
+  require lists_loose_junctions(state.network, zone, fallback.loose_ends)
+  claim are_loose_ends(state.network, manifest.added_by(fallback), fallback.loose_ends)
+
+  added = manifest.added_by(fallback)
+  prove every asset in added { asset.is_true(state) }
+  prove every id: AssetId {
+    names(added, id) == (zone.inside.has(id) or (first.boundary.has(id) and zone.boundary.has(id)))
+  } by {
+    views_match(state, manifest.valves, first.boundary)
+    views_match(state, fallback.section, zone.inside)
+  }
+
+  added_reaches(state, manifest.reported.asset, first, zone, added)
+}
+
+proof fn added_reaches(state: State, broken: AssetId, first: Zone, zone: Zone, added: [AssetView]) {
+  require is_traced(state.network, broken, first), is_next_to(state.network, first, zone)
+  require every asset in added { asset.is_true(state) }
+  require every id: AssetId {
+    names(added, id) == (zone.inside.has(id) or (first.boundary.has(id) and zone.boundary.has(id)))
+  }
+
+  claim every junction: Junction {
+    if state.network.has_one_asset_at(junction) {
+      reaches(added, junction) == zone.junctions.has(junction)
+    }
+  }
+
+  ends_match(state, added)
+  prove every junction in zone.junctions { reaches(added, junction) } by {
+    next_junctions_are_ends(state.network, first, zone)
+  }
+
+  ends_stay_within(state.network, first, zone)
+  near_ends_are_shared(state.network, broken, first)
+}
+
+// Where a valve to close meets the section, so does one of the section's own assets.
+proof fn near_ends_are_shared(network: Network, broken: AssetId, zone: Zone) {
+  require is_traced(network, broken, zone)
+  claim every valve in zone.boundary {
+    every junction in zone.junctions {
+      if has_end(network, valve, junction) { not network.has_one_asset_at(junction) }
+    }
+  }
+
+  if network.assets.row(broken) is some(asset) { junctions_are_ends(network, asset.ends, zone) }
+  prove every junction in zone.junctions {
+    any id in zone.inside { has_end(network, id, junction) }
+  }
+
+  prove every valve in zone.boundary { not zone.inside.has(valve) }
+}

@@ -51,6 +51,13 @@ proof fn section_is_shown(
   }
 }
 
+spec fn lists_loose_junctions(network: Network, zone: Zone, listed: [Junction]) -> Bool {
+  opaque
+  is_in_byte_order(listed) and every junction: Junction {
+    listed.has(junction) == (zone.junctions.has(junction) and network.has_one_asset_at(junction))
+  }
+}
+
 proof fn region_holds_zone(network: Network, broken: AssetId, zone: Zone, region: Zone) {
   require is_traced(network, broken, zone)
   require can_be_shut_off(network, region), is_within(network, broken, region)
