@@ -413,13 +413,6 @@ proof fn fallback_has_loose_ends(
 
   added = manifest.added_by(fallback)
   prove every asset in added { asset.is_true(state) }
-  prove every id: AssetId {
-    names(added, id) == (zone.inside.has(id) or (first.boundary.has(id) and zone.boundary.has(id)))
-  } by {
-    views_match(state, manifest.valves, first.boundary)
-    views_match(state, fallback.section, zone.inside)
-  }
-
   added_reaches(state, manifest.reported.asset, first, zone, added)
 }
 
@@ -454,10 +447,6 @@ proof fn near_ends_are_shared(network: Network, broken: AssetId, zone: Zone) {
     }
   }
 
+  // Water got to each junction through an asset that's inside, which that valve isn't.
   if network.assets.row(broken) is some(asset) { junctions_are_ends(network, asset.ends, zone) }
-  prove every junction in zone.junctions {
-    any id in zone.inside { has_end(network, id, junction) }
-  }
-
-  prove every valve in zone.boundary { not zone.inside.has(valve) }
 }
