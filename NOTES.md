@@ -29,7 +29,8 @@
 - An admin may remove any admin who was added before them, whatever the clock said. Removing oneself
   or a later admin gets 403.
 - Admins come only from the server's settings, and each name works there once, in any case of letters.
-  So a removed admin isn't added back, and one who forgets their password needs a new name.
+  So a removed admin isn't added back, and one who forgets their password needs a new name. A name that
+  a crew or records staff already has doesn't become an admin.
 - Ids and junction names are 1 to 64 letters, digits, `-` or `_`, and case matters.
 - An asset's kind can't change, and one with an open break can't be removed. Both get 409.
 - Saving a valve again doesn't clear its stuck mark. But one that's removed and added again is a new
@@ -70,4 +71,4 @@
   All crews share the one quota of breaks, so when it's full nobody can report until some are closed.
 - A pack gets 507 if it takes over 1 GiB to build, as one with 6,000,000 links does, counting its
   fallbacks'. Removing a file gets 422 if it takes over a second, as one with 400,000 links does.
-- A crew or one of the records staff who forgets their password is removed and added again.
+- Anyone but an admin who forgets their password is removed and added again.
