@@ -1,12 +1,10 @@
 # Notes
 
 ## Open questions about the spec
-- **Should the accounts that a removed admin added go with them?** They stay, since the crews need
-  them. But that admin chose their first passwords, and may have added one for their own use. So
-  whoever removes an admin should go through the list of members too.
-- **Which of two admins is the earlier, in data from before their order was recorded?** The one with
-  the earlier time in their id, since that's all that the data has. It's the wrong one if the clock
-  was set back past the first before the second was added. An admin who's added now can remove both.
+- **What does a break get for shutting a valve that it holds already, if that valve has since become
+  stuck?** The ticket calls the first no error, and the second `stuck_valve`. It gets 204, since the
+  request may be a repeat whose first reply was lost, and a refusal would say that nothing was held.
+  The valve's `stuck_since` and the pack still show that it's stuck.
 
 ## Rules that must always hold
 1. Closing the valves that a pack names leaves no open path out of the broken section.
@@ -23,11 +21,19 @@
 9. An upload that's accepted is linked to every asset that it named, and one that's refused changes
    nothing.
 10. The newest admin can never be removed, and a removed admin sees nothing.
+11. A crew is never told to open a valve that a break still holds, and a hold ends only when it is
+    released.
+12. A pack's `goes_dry` and the outage's `dry` name every main that loses water, and no other.
 
 ## Other rules
 - A water network's plans are sensitive, so nobody can sign up. An admin adds crews and records staff.
 - An admin may remove any admin who was added before them, whatever the clock said. Removing oneself
   or a later admin gets 403.
+- In data from before the admins' order was recorded, the earlier of two is the one with the earlier
+  time in their id. That's the wrong one if the clock was set back past the first before the second
+  was added. An admin who's added now can remove both.
+- The accounts that a removed admin added stay, since the crews need them. But that admin chose their
+  first passwords, so whoever removes an admin should go through the list of members too.
 - Admins come only from the server's settings, and each name works there once, in any case of letters.
   So a removed admin isn't added back, and one who forgets their password needs a new name. A name that
   a crew or records staff already has doesn't become an admin.
@@ -39,6 +45,29 @@
   doesn't clear that. Clearing the mark gets 409 until every break on the valve is closed.
   If older data has such a valve unmarked, the server marks it when it starts.
 - Any crew may close any break, and that break's pack is then gone.
+- A break holds a valve from when its crew says that they're shutting it until they release it. Any
+  member may do either, for any break and any valve, and several breaks may hold one valve. Shutting a
+  valve that the break holds already, or releasing one that it doesn't hold, is no error.
+- Shutting or releasing takes up to 500 ids, all or none. More get 400, as does a malformed id, and
+  then an unknown break gets 404. Otherwise the first bad id decides the 409, and `field` says which it
+  is: `unknown_asset`, `not_a_valve`, or, only when shutting, `stuck_valve`.
+- A release that's repeated under its `idempotency-key` drops no more holds, but its `open` and
+  `leave_shut` are worked out again, since one of its valves may have been shut in the meantime.
+- Closing a break that holds a valve, or removing a held valve, gets 409 `still_held`, unless that
+  valve has an open break, which gets `open_break`. A valve keeps its holds if it's saved again or
+  becomes stuck.
+- A junction has water if a supply reaches it without passing a shut valve, and a main has water if
+  its ends do. A stuck valve always lets water through, even if it's held.
+- For a pack, *before* is with only the valves that other breaks hold shut, and *after* is with every
+  held valve and all of its `valves` shut. `goes_dry` has the mains outside `section` that have water
+  before and none after. `fed_valves` has those of `valves` whose outer end has water after.
+- Holds never change the trace. The dry mains add no files, and fallbacks get neither list.
+- The outage's `shut` has every held valve. Its `dry` has the mains that would have water with no
+  valve shut, and have none with those shut.
+- `holds`, `held_by` and the lists of a release, the outage, `goes_dry` and `fed_valves` are always
+  there, in byte order, with no repeats.
+- With 200,000 assets, the outage may take two seconds, and a pack two seconds longer than it would
+  without `goes_dry` and `fed_valves`.
 - A pack is a manifest, with a download for each file. A tablet that loses its signal then keeps the
   files it has, and those are the ones that matter most.
 - Only the files' bytes count against the allowance, and not the manifest's.
@@ -67,8 +96,9 @@
 - An empty file is refused, and so is a name with a slash or a control character.
 - Two files in a pack may have the same name, so a tablet has to save them under their ids.
 - A file stays when its last link goes.
-- The quotas are 4 TiB of files, 2,000,000 files and 100,000 open breaks. A note is up to 2,000 bytes.
-  All crews share the one quota of breaks, so when it's full nobody can report until some are closed.
+- The quotas are 4 TiB of files, 2,000,000 files, 100,000 open breaks and 100,000 holds. A note is up to
+  2,000 bytes. All crews share the quotas of breaks and holds, so when one is full, everyone gets 409
+  for another until some are closed or released.
 - A pack gets 507 if it takes over 1 GiB to build, as one with 6,000,000 links does, counting its
   fallbacks'. Removing a file gets 422 if it takes over a second, as one with 400,000 links does.
 - Anyone but an admin who forgets their password is removed and added again.
