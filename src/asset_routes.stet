@@ -88,6 +88,10 @@ fn remove(staff: RecordsStaff, request: Request, id: AssetId) -> Response {
       fail error.conflict("the asset has an open break", code: "open_break")
     }
 
+    if state.holds.is_held(id) {
+      fail error.conflict("a break still holds the valve", code: "still_held")
+    }
+
     state.network.remove(id)
     state.archive.unlink_asset(id)
     http.empty(204)

@@ -37,7 +37,8 @@ test "assets are listed in pages, until they're removed" with scenarios {
     first = admin.get("/assets?limit=2")
     expect first.text_at("assets.0.id") == "M1" and first.text_at("assets.1.id") == "M2"
     rest = admin.get("/assets?from={first.text_at("next")}")
-    expect rest.body == `{"assets":[{"id":"M4","kind":"main","ends":["D","E"],"files":[]}]}`
+    expect rest.body
+      == `{"assets":[{"id":"M4","kind":"main","ends":["D","E"],"files":[],"held_by":[]}]}`
   })
 }
 

@@ -31,7 +31,7 @@ fn report(caller: SignedIn<Text>, request: Request, sent: Report) -> Response {
     id = tx.new_id()
     reported = Break { asset: sent.asset, note: sent.note, reported_at: tx.now }
     state.breaks.insert(id, reported)
-    Created(break_view(id, reported)).respond()
+    Created(break_view(state, id, reported)).respond()
   })
 }
 
@@ -40,7 +40,7 @@ data BreakPage is Json { breaks: List<BreakView>, next: Text? }
 fn list(_: SignedIn<Text>, request: Request, wanted: PageRequest) -> BreakPage {
   database.read(request, state => {
     rows = state.breaks.all()
-    page = rows.page(wanted.from, wanted.limit, (id, reported) => break_view(id, reported))
+    page = rows.page(wanted.from, wanted.limit, (id, reported) => break_view(state, id, reported))
     BreakPage { breaks: page.items, next: page.next }
   })
 }
@@ -48,6 +48,10 @@ fn list(_: SignedIn<Text>, request: Request, wanted: PageRequest) -> BreakPage {
 fn close(caller: SignedIn<Text>, request: Request, id: Str) -> Response {
   database.write(request, caller, (state, _) => {
     if not state.breaks.has(id) { fail error.not_found() }
+    if state.holds.is_holder(id) {
+      fail error.conflict("the break still holds a valve", code: "still_held")
+    }
+
     state.breaks.remove(id)
     http.empty(204)
   })

@@ -13,6 +13,7 @@ import ./accounts
 import ./asset_routes
 import ./break_routes
 import ./file_routes
+import ./hold_routes
 import ./roles { Role }
 import ./state { database }
 
@@ -29,6 +30,7 @@ fn add_routes(edit router: http.Router<Text>) {
   asset_routes.add_routes(edit router)
   file_routes.add_routes(edit router)
   break_routes.add_routes(edit router)
+  hold_routes.add_routes(edit router)
   router.health("/healthz", () => true)
 }
 

@@ -3,23 +3,27 @@ import server/access_test { Customer }
 import server/request_search
 import server/scenarios { anonymous }
 import server/two_worlds
-import ./scenes { hire, log_in, report_break, save_assets, send_file, with_server }
+import ./scenes { hire, log_in, report_break, save_assets, send_file, shut, with_server }
 
 // Everyone works for one utility, so this sets up a depot's people and their street.
 fn set_up_depot(name: Str) -> Customer {
   admin = log_in("admin")
   (clerk, crew) = (hire("{name}-clerk", "records"), hire("{name}-crew", "crew"))
-  (pipe, valve) = ("{name}-main", "{name}-valve")
+  (pipe, valve, gate) = ("{name}-main", "{name}-valve", "{name}-gate")
   (a, b, c, d) = ("{name}-A", "{name}-B", "{name}-C", "{name}-D")
   _ = save_assets(clerk, [
     "{valve} valve {b} {c}",
     "{pipe} main {a} {b}",
     "{name}-spur main {c} {d}",
+    "{gate} valve {d} {name}-E",
   ])
   card = send_file(clerk, "{name}.pdf", "valve_card", [valve], "{name}'s card").text_at("id")
   _ = clerk.put("/assets/{pipe}/files/{card}", "")
   _ = crew.put("/assets/{valve}/stuck", "")
-  _ = crew.get("/breaks/{report_break(crew, pipe).text_at("id")}/pack?allowance=20")
+  reported = report_break(crew, pipe).text_at("id")
+  _ = shut(crew, reported, [gate])
+  _ = crew.get("/breaks/{reported}/pack?allowance=20")
+  _ = report_break(crew, pipe)  // This one holds nothing, so it can be closed.
 
   Customer {
     people: [admin, clerk, crew],
@@ -49,10 +53,12 @@ test "neither a stranger nor a removed member can tell what the records hold" wi
     expect admin.delete("/members/{admin.get("/members").text_at("members.1.id")}").status() == 204
 
     _ = worlds.secretly(owner: admin, outsiders: [anonymous(), leaver], () => {
-      expect save_assets(admin, ["M1 main A B", "V1 valve B C"]).status() == 204
+      expect save_assets(admin, ["M1 main A B", "V1 valve B C", "V2 valve C D"]).status() == 204
       expect send_file(admin, "card.pdf", "valve_card", ["V1"], "a card").status() == 201
       expect admin.put("/assets/V1/stuck", "").status() == 204
-      report_break(admin, "M1")
+      reported = report_break(admin, "M1")
+      expect shut(admin, reported.text_at("id"), ["V2"]).status() == 204
+      reported
     })
   })
 }

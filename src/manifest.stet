@@ -137,7 +137,7 @@ pub fn build(state: State, id: Str, reported: Break, allowance: Size, now: Momen
   valves = views_of(state, section.boundary)
 
   manifest = Manifest {
-    reported: break_view(id, reported),
+    reported: break_view(state, id, reported),
     built_at: now,
     allowance_bytes: allowance,
     used_bytes: allowance - fallback_files.room_left,

@@ -29,6 +29,13 @@ pub const street: List<Str> = [
   "TANK supply A", "V1 valve A B", "M1 main B C", "V2 valve C D", "M2 main D E", "V3 valve E F",
 ]
 
+// A ring that's fed at A, with a spur at C, and a main that's joined to nothing.
+pub const ring: List<Str> = [
+  "TANK supply A", "V1 valve A B", "M1 main B C", "V2 valve C D", "M2 main D E", "V3 valve E F",
+  "M3 main F G", "V4 valve G H", "M4 main H I", "V5 valve I A", "V6 valve C J", "M5 main J K",
+  "M9 main P Q",
+]
+
 pub fn label(text: Str) -> Label { Label.of(text) else panic("not a label") }
 
 // There are few places, so that generated networks have loops and parallel valves.

@@ -2,6 +2,7 @@
 import json
 import server/scenarios { Reply, TestClient, anonymous, as_user, start }
 import ./main
+import ./samples
 
 pub fn with_server(scene: fn()) {
   scenarios.run(main.main, settings: ["ADMIN_NAME=admin", "ADMIN_PASSWORD=admin password"], scene)
@@ -59,6 +60,24 @@ pub fn send_file(client: TestClient, name: Str, kind: Str, assets: [Str], conten
 
 pub fn report_break(client: TestClient, asset: Str) -> Reply {
   client.post("/breaks", json.object().put("asset", asset).finish())
+}
+
+pub fn shut(client: TestClient, holder: Str, valves: [Str]) -> Reply {
+  client.post("/breaks/{holder}/shut", json.object().put("valves", valves).finish())
+}
+
+// Runs a scene on the ring in samples.tests. It's given the admin, and the id of a break on M1.
+pub fn with_ring(scene: fn(TestClient, Str)) {
+  with_server(() => {
+    admin = log_in("admin")
+    expect save_assets(admin, samples.ring).status() == 204
+    scene(admin, report_break(admin, "M1").text_at("id"))
+  })
+}
+
+// Joins a list of ids.
+pub fn ids_at(reply: Reply, list: Str) -> Text {
+  json.decode<List<Text>>(reply.json_at(list)).join(" ")
 }
 
 // Joins one field of each item in a list.

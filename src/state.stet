@@ -2,6 +2,7 @@
 import server/saved_state { Tx }
 import server/store
 import ./archive { Archive, FileId }
+import ./holds { Holds }
 import ./network { AssetId, Network }
 import ./roles { Role }
 import ./seniority { Seniority }
@@ -22,6 +23,7 @@ pub type State {
   pub archive: Archive = Archive(),
   pub breaks: store.Table<Text, Break, store.InMemory, BreakIndexes> = store.Table(),
   pub seniority: Seniority = Seniority(),
+  pub holds: Holds = Holds(),
 }
 
 pub State is store.Tables
@@ -34,7 +36,7 @@ pub State is saved_state.Stored {
 
   fn rules(before: State, after: State, edit tx: Tx) {
     // A new table won't compile until it's listed here.
-    State { network, archive, breaks, seniority } = after
+    State { network, archive, breaks, seniority, holds } = after
     keeps_records = tx.role >= Role.records.level
 
     assets_by_staff = network.assets.all_changes(before.network.assets, (_, _, _) => keeps_records)
@@ -74,6 +76,10 @@ pub State is saved_state.Stored {
       tx.keeps_rule("a valve with an open break is marked as stuck", marks_hold(before, after))
     proved require kept_stuck
 
+    kept_holds =
+      tx.keeps_rule("a hold joins an open break and a valve", holds_are_anchored(before, after))
+    proved require kept_holds
+
     order_is_fixed = seniority.numbers.all_old_rows(before.seniority.numbers, _ => false)
     kept_order = tx.keeps_rule("an admin keeps their number", order_is_fixed)
     proved require kept_order
@@ -84,6 +90,12 @@ pub State is saved_state.Stored {
       message: "Too many breaks are open. Close those that have been repaired.",
     )
 
+    tx.guard_rule(
+      "there are at most 100,000 holds",
+      holds.pairs.size() <= 100_000,
+      message: "Too many valves are held. Release those that are no longer needed.",
+    )
+
     // The rules above read only the rows that changed. These are about every row, and never run.
     if not tx.skips_proof {
       proved require if before.refers_to_nothing_gone() { after.refers_to_nothing_gone() }
@@ -91,6 +103,7 @@ pub State is saved_state.Stored {
         after.broken_valves_are_stuck()
       }
 
+      proved require if before.forgets_no_shut_valve() { after.forgets_no_shut_valve() }
       proved require if before.archive.ids_are_hashes() { archive.ids_are_hashes() }
     }
   }
@@ -109,6 +122,17 @@ spec fn State.refers_to_nothing_gone(self) -> Bool {
     }
 }
 
+// Only an open break can release a hold, and only on a valve that's in the network.
+spec fn State.forgets_no_shut_valve(self) -> Bool {
+  every holder: Text {
+    every valve: AssetId {
+      if @holds.has(holder, valve) {
+        @breaks.row(holder) is not none and @network.assets.row(valve)?.kind == :valve
+      }
+    }
+  }
+}
+
 // The trace knows a valve only by its stuck mark, so this is what keeps a broken one out of a pack.
 pub spec fn State.broken_valves_are_stuck(self) -> Bool {
   every id: Text { @is_marked_for(id) }
@@ -123,7 +147,7 @@ spec fn State.is_marked_for(self, id: Text) -> Bool {
 
 pub proof fn new_state_is_sound() {
   claim State {}.refers_to_nothing_gone() and State {}.archive.ids_are_hashes()
-  claim State {}.broken_valves_are_stuck()
+  claim State {}.broken_valves_are_stuck() and State {}.forgets_no_shut_valve()
 }
 
 // A link can be broken by adding it, or by removing either of the things that it joins.
@@ -158,6 +182,20 @@ fn marks_hold(before: State, after: State) -> Bool {
   )
     and stuck_since.all_changes(before.network.stuck_since, (id, _, since) => {
       since is not none or not after.has_break_on(id)
+    })
+}
+
+// A hold can be left adrift by adding it, by closing its break or by removing its valve.
+fn holds_are_anchored(before: State, after: State) -> Bool {
+  (assets, breaks, holds) = (after.network.assets, after.breaks, after.holds)
+  holds.pairs.all_changes(before.holds.pairs, ((holder, valve), _, hold) => {
+    hold is none or (breaks.has(holder) and assets.get(valve)?.kind == :valve)
+  })
+    and breaks.all_changes(before.breaks, (id, _, reported) => {
+      reported is not none or not holds.is_holder(id)
+    })
+    and assets.all_changes(before.network.assets, (id, _, asset) => {
+      asset is not none or not holds.is_held(id)
     })
 }
 

@@ -104,6 +104,19 @@ test "an older store's broken valves are marked as stuck, and nothing else is" {
     == [("V1", Moment.from_seconds(1)), ("V2", Moment.epoch())]
 }
 
+test "a hold joins an open break and a valve" {
+  expect is_allowed(:crew, state => state.holds.add("0", ["V1"]))
+  expect not is_allowed(:crew, state => state.holds.add("9", ["V1"]))
+  expect not is_allowed(:crew, state => state.holds.add("0", ["V9"]))
+  expect not is_allowed(:crew, state => state.holds.add("0", ["M1"]))
+
+  var holding = sample()
+  holding.holds.add("0", ["V2"])
+  expect is_allowed(:crew, state => state.breaks.remove("0"))
+  expect not is_allowed(:crew, state => state.breaks.remove("0"), holding)
+  expect not is_allowed(:records, state => state.network.remove("V2"), holding)
+}
+
 test "an admin keeps their number" {
   var before = sample()
   before.seniority.add_newest("bea")
@@ -115,4 +128,18 @@ test "at most 100,000 breaks are open" {
   set_time_limit(120s)
   expect is_allowed(:crew, state => for n in 1..100_000 { add_break(edit state, n, "M1") })
   expect not is_allowed(:crew, state => for n in 1..100_001 { add_break(edit state, n, "M1") })
+}
+
+test "there are at most 100,000 holds" {
+  set_time_limit(120s)
+  var before = sample()
+  for n in 1..50_000 {
+    add_break(edit before, n, "M1")
+    before.holds.add("{n}", ["V1", "V2"])
+  }
+
+  add_break(edit before, 50_000, "M1")
+  before.holds.add("0", ["V1"])
+  expect is_allowed(:crew, state => state.holds.add("0", ["V1", "V2"]), before)
+  expect not is_allowed(:crew, state => state.holds.add("50000", ["V1", "V2"]), before)
 }

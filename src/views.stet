@@ -18,6 +18,7 @@ pub data AssetView is Json {
   ends: List<Junction>,
   stuck_since: Moment?,
   files: List<FileId>,
+  held_by: List<Text>,
 }
 
 // Whether the view is of an asset in the network, and agrees with the records in every field.
@@ -26,7 +27,8 @@ pub spec fn AssetView.is_true(self, state: State) -> Bool {
     and @kind == asset.kind
     and @ends == asset.ends
     and @stuck_since == state.network.stuck_since.row(@id)
-    and every file: FileId { @files.has(file) == state.archive.is_linked(@id, file) }
+    and (every file: FileId { @files.has(file) == state.archive.is_linked(@id, file) })
+    and every holder: Text { @held_by.has(holder) == state.holds.has(holder, @id) }
 }
 
 pub fn asset_view(state: State, id: AssetId, asset: Asset) -> AssetView {
@@ -39,16 +41,29 @@ pub fn asset_view(state: State, id: AssetId, asset: Asset) -> AssetView {
     ends: asset.ends,
     stuck_since: state.network.stuck_since.get(id),
     files: state.archive.files_of(id),
+    held_by: state.holds.holders_of(id),
   }
 }
 
-// The refusal of a request whose `asset` field names one that isn't in the network.
-pub fn unknown_asset() -> error.Error {
-  error.with_field(error.conflict("there's no such asset", code: "unknown_asset"), "asset")
+// The refusal of a request whose field names an asset that isn't in the network.
+pub fn unknown_asset(field: Str = "asset") -> error.Error {
+  error.with_field(error.conflict("there's no such asset", code: "unknown_asset"), field)
 }
 
-pub data BreakView is Json { id: Text, asset: AssetId, note: Text, reported_at: Moment }
+pub data BreakView is Json {
+  id: Text,
+  asset: AssetId,
+  note: Text,
+  reported_at: Moment,
+  holds: List<AssetId>,
+}
 
-pub fn break_view(id: Str, reported: Break) -> BreakView {
-  BreakView { id, asset: reported.asset, note: reported.note, reported_at: reported.reported_at }
+pub fn break_view(state: State, id: Str, reported: Break) -> BreakView {
+  BreakView {
+    id,
+    asset: reported.asset,
+    note: reported.note,
+    reported_at: reported.reported_at,
+    holds: state.holds.valves_of(id),
+  }
 }

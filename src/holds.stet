@@ -1,0 +1,50 @@
+// Which breaks hold which valves shut. A break holds a valve from when its crew says that they're
+// shutting it until they release it, and several breaks may hold the same one.
+import server/store
+import ./network { AssetId }
+
+pub data HoldIndexes { valve: store.Index<AssetId> }
+
+pub HoldIndexes is store.Indexes<(Text, AssetId), ()> {
+  fn add_keys(edit self, key: (Text, AssetId), _row: ()) { @valve.add(key.1) }
+}
+
+// Each key is a break's id and a valve's. They're apart from both, so saving a valve keeps them.
+pub type Holds {
+  pub readonly pairs: store.Table<(Text, AssetId), (), store.InMemory, HoldIndexes> = store.Table(),
+}
+
+pub Holds is store.Tables
+
+pub fn Holds.new() -> Holds { Holds {} }
+
+pub spec fn Holds.has(self, holder: Text, valve: AssetId) -> Bool {
+  @pairs.row((holder, valve)) is not none
+}
+
+pub fn Holds.valves_of(self, holder: Text) -> List<AssetId> {
+  claim every valve: AssetId { result.has(valve) == @has(holder, valve) }
+
+  @pairs.all().under(holder).keys().map(key => key.1)
+}
+
+pub fn Holds.holders_of(self, valve: AssetId) -> List<Text> {
+  claim every holder: Text { result.has(holder) == @has(holder, valve) }
+
+  @pairs.all_with_key(it => it.valve, valve).keys().map(key => key.0)
+}
+
+pub fn Holds.is_holder(self, holder: Text) -> Bool { @pairs.count_under(holder) > 0 }
+
+pub fn Holds.is_held(self, valve: AssetId) -> Bool { @pairs.count_by(it => it.valve, valve) > 0 }
+
+pub fn Holds.add(edit self, holder: Text, valves: [AssetId]) {
+  // The break gains just these holds, and no hold ends.
+  claim every by: Text {
+    every valve: AssetId {
+      @has(by, valve) == ((old self).has(by, valve) or (by == holder and valves.has(valve)))
+    }
+  }
+
+  for valve in valves { @pairs.put((holder, valve), ()) }
+}
