@@ -1,4 +1,4 @@
-// The routes by which crews say which valves they have shut.
+// The routes by which crews say which valves they are shutting, and which they are done with.
 import error
 import json { Json }
 import server/http { Request, Response, SignedIn }
@@ -9,6 +9,7 @@ import ./views
 
 pub fn add_routes(edit router: http.Router<Text>) {
   router.write("POST /breaks/:id/shut", shut_valves)
+  router.write("POST /breaks/:id/release", release_valves)
 }
 
 data Valves is Json { valves: List<AssetId> } where valves.size <= 500, "has over 500 valves"
@@ -29,6 +30,22 @@ fn shut_valves(caller: SignedIn<Text>, request: Request, id: Str, sent: Valves) 
     state.holds.add(id, sent.valves)
     http.empty(204)
   })
+}
+
+pub fn release_valves(caller: SignedIn<Text>, request: Request, id: Str, sent: Valves) -> Response {
+  response = database.write(request, caller, (state, _) => {
+    if not state.breaks.has(id) { fail error.not_found() }
+    for at, valve in sent.valves { check_valve(state.network, valve, at) }
+
+    state.holds.release(id, sent.valves)
+    http.json_of(200, state.holds.instructions_for(sent.valves))
+  })
+
+  if not response.is_repeat { return response }
+
+  // The response that was stored under this idempotency key may say to open a valve that has been
+  // shut again since.
+  http.json_of(200, database.state().holds.instructions_for(sent.valves))
 }
 
 // `at` is the id's position in the request.

@@ -1,6 +1,6 @@
 import tasks
-import server/scenarios { anonymous, kill, Reply, start }
-import ./scenes { hire, ids_at, report_break, save_assets, shut, with_ring }
+import server/scenarios { anonymous, kill, power_loss, Reply, start }
+import ./scenes { hire, ids_at, release, report_break, save_assets, shut, with_ring }
 
 with scenarios
 
@@ -61,7 +61,7 @@ test "a valve that becomes stuck keeps its holds, and only its holders may shut 
   })
 }
 
-test "a hold outlasts an import and a restart, and keeps its break and its valve" {
+test "a hold outlasts an import and a restart, and keeps its break and its valve until released" {
   with_ring((admin, x) => {
     _ = shut(admin, x, ["V1", "V2", "V6"])
     expect save_assets(admin, ["V2 valve C D"]).status() == 204
@@ -69,6 +69,12 @@ test "a hold outlasts an import and a restart, and keeps its break and its valve
     start([])
     expect refusal(admin.delete("/breaks/{x}")) == "409 still_held"
     expect refusal(admin.delete("/assets/V2")) == "409 still_held"
+
+    expect release(admin, x, ["V2"]).status() == 200
+    expect admin.delete("/assets/V2").status() == 204
+    expect refusal(admin.delete("/breaks/{x}")) == "409 still_held"
+    expect release(admin, x, ["V1", "V6"]).status() == 200
+    expect admin.delete("/breaks/{x}").status() == 204
   })
 }
 
@@ -80,5 +86,78 @@ test "when a valve is shut as it's removed or its break is closed, only one of t
     }))
 
     expect statuses == [204, 409] or statuses == [too_late, 204]
+  })
+}
+
+// Lists the valves to open, and then those to leave shut.
+fn told(reply: Reply) -> Text { "{ids_at(reply, "open")} | {ids_at(reply, "leave_shut")}" }
+
+test "a crew is told to leave a valve shut until its last holder releases it" {
+  with_ring((admin, x) => {
+    _ = shut(admin, x, ["V1", "V2", "V6"])
+    y = report_break(admin, "M2").text_at("id")
+    _ = shut(admin, y, ["V2", "V3"])
+    carl = hire("carl", "crew")
+    for _ in 0..2 {
+      expect told(release(carl, x, ["V6", "V2", "V1", "V1"])) == "V1 V6 | V2"
+    }
+
+    expect told(release(carl, x, ["V3", "V4"])) == "V4 | V3"
+
+    power_loss()
+    start([])
+    expect told(release(carl, y, ["V2", "V3"])) == "V2 V3 | "
+    expect release(carl, y, []).body == `{"open":[],"leave_shut":[]}`
+  })
+}
+
+test "the first bad id refuses the whole of a release" {
+  with_ring((admin, x) => {
+    _ = shut(admin, x, ["V1"])
+    expect refusal(release(admin, x, ["V1", "V9"])) == "409 unknown_asset"
+    expect refusal(release(admin, x, ["V1", "V9", "M1"])) == "409 unknown_asset"
+    expect refusal(release(admin, x, ["V1", "TANK", "V9"])) == "409 not_a_valve"
+    expect release(admin, x, List.filled(501, "V1"[..])).status() == 400
+    expect release(admin, "unknown", ["V9"]).status() == 404
+    expect release(anonymous(), x, ["V1"]).status() == 401
+    expect ids_at(admin.get("/breaks"), "breaks.0.holds") == "V1"
+  })
+}
+
+test "a release that's repeated under its key ends no new hold, and opens no held valve" {
+  with_ring((admin, x) => {
+    y = report_break(admin, "M2").text_at("id")
+    _ = shut(admin, x, ["V2"])
+    keyed = admin.with_header("idempotency-key", "k")
+    for _ in 0..2 { expect told(release(keyed, x, ["V2"])) == "V2 | " }
+
+    holder = each(x, y)
+    _ = shut(admin, holder, ["V2"])
+    expect told(release(keyed, x, ["V2"])) == " | V2"
+    expect ids_at(admin.get("/assets/V2"), "held_by") == holder
+
+    _ = release(admin, holder, ["V2"])
+    expect told(release(keyed, x, ["V2"])) == "V2 | "
+  })
+}
+
+test "when three crews release a valve at once, just one is told to open it" {
+  with_ring((admin, x) => {
+    holders = [x, report_break(admin, "M2").text_at("id"), report_break(admin, "M3").text_at("id")]
+    for holder in holders { _ = shut(admin, holder, ["V2"]) }
+    replies = simulate(only: [], () => tasks.map_index(3, i => release(admin, holders[i], ["V2"])))
+    expect replies.map(reply => told(reply)).sorted() == [" | V2", " | V2", "V2 | "]
+  })
+}
+
+test "a valve that's shut as another break releases it stays held" {
+  with_ring((admin, x) => {
+    y = report_break(admin, "M2").text_at("id")
+    _ = shut(admin, x, ["V2"])
+    statuses = simulate(only: [], () => tasks.map_index(2, i => {
+      if i == 0 { shut(admin, y, ["V2"]).status() } else { release(admin, x, ["V2"]).status() }
+    }))
+
+    expect statuses == [204, 200] and ids_at(admin.get("/assets/V2"), "held_by") == y
   })
 }

@@ -1,5 +1,6 @@
 // Which breaks hold which valves shut. A break holds a valve from when its crew says that they're
 // shutting it until they release it, and several breaks may hold the same one.
+import json { Json }
 import server/store
 import ./network { AssetId }
 
@@ -47,4 +48,40 @@ pub fn Holds.add(edit self, holder: Text, valves: [AssetId]) {
   }
 
   for valve in valves { @pairs.put((holder, valve), ()) }
+}
+
+pub fn Holds.release(edit self, holder: Text, valves: [AssetId]) {
+  // Just these holds end, and every other break keeps its own.
+  claim every by: Text {
+    every valve: AssetId {
+      @has(by, valve) == ((old self).has(by, valve) and not (by == holder and valves.has(valve)))
+    }
+  }
+
+  for valve in valves { @pairs.remove((holder, valve)) }
+}
+
+// What a crew is to do with the valves that it has released.
+pub data Instructions is Json { open: List<AssetId>, leave_shut: List<AssetId> }
+
+pub fn Holds.instructions_for(self, valves: [AssetId]) -> Instructions {
+  // A crew is never told to open a valve that a break still holds.
+  claim every holder: Text {
+    every valve in result.open { not @has(holder, valve) }
+  }
+
+  // Nor is it told to leave one shut that nobody will come back for, and none is left out.
+  claim every valve in result.leave_shut {
+    any holder: Text { @has(holder, valve) }
+  }
+
+  claim every valve: AssetId {
+    valves.has(valve) == (result.open.has(valve) or result.leave_shut.has(valve))
+  }
+
+  in_order = Set.of(valves).keys().sorted()
+  Instructions {
+    open: in_order.filter(valve => not @is_held(valve)),
+    leave_shut: in_order.filter(valve => @is_held(valve)),
+  }
 }

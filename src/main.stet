@@ -14,6 +14,7 @@ import ./asset_routes
 import ./break_routes
 import ./file_routes
 import ./hold_routes
+import ./holds
 import ./roles { Role }
 import ./state { database }
 
@@ -24,6 +25,9 @@ claim before http.Router.adds(_, route, _) {
 
 // So what `remove_member` claims is true of every route.
 claim never uses members.remove_account except [accounts.remove_member]
+
+// A hold ends only when it's released.
+claim never uses holds.Holds.release except [hold_routes.release_valves]
 
 fn add_routes(edit router: http.Router<Text>) {
   accounts.add_routes(edit router)

@@ -66,6 +66,10 @@ pub fn shut(client: TestClient, holder: Str, valves: [Str]) -> Reply {
   client.post("/breaks/{holder}/shut", json.object().put("valves", valves).finish())
 }
 
+pub fn release(client: TestClient, holder: Str, valves: [Str]) -> Reply {
+  client.post("/breaks/{holder}/release", json.object().put("valves", valves).finish())
+}
+
 // Runs a scene on the ring in samples.tests. It's given the admin, and the id of a break on M1.
 pub fn with_ring(scene: fn(TestClient, Str)) {
   with_server(() => {
