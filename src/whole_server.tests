@@ -7,12 +7,17 @@ import ./archive { FileKind }
 import ./manifest { Manifest }
 import ./network { Asset, AssetKind }
 import ./samples { label, Place }
-import ./scenes { log_in, report_break, save_assets, send_file, with_server }
+import ./scenes { ids_at, log_in, release, report_break, save_assets, send_file, shut, with_server }
 import ./state { Break, State }
 import ./views
 
 // Some names begin with others, as a slip in a lookup by prefix would need.
 type Name = a | a1 | a10 | b | b1
+
+// Joins the names that pass a test. They're declared in byte order.
+fn joined(is_wanted: fn(Name) -> Bool) -> Text {
+  Name.all.filter(name => is_wanted(name)).map(name => name.name).join(" ")
+}
 
 table Sheet | bytes: Size {
   small     | 10
@@ -22,6 +27,9 @@ table Sheet | bytes: Size {
 
 fn Sheet.contents(self) -> Text { @name.pad_end(@bytes) }
 fn Sheet.id(self) -> Text { fake_file(@contents()).sha256 }
+
+type Holder = oldest | newest
+type Names = List<Name> where it.size <= 2
 
 type Action =
   | save(Name, AssetKind, Place, Place)
@@ -34,6 +42,8 @@ type Action =
   | remove_file(Sheet)
   | report(Name)
   | close_oldest
+  | shut(Holder, Names)
+  | release(Holder, Names)
   | crash
 
 type Actions = List<Action> where it.size <= 24
@@ -44,6 +54,7 @@ data Model {
   files: Map<Sheet, FileKind> = Map(),
   links: Set<(Name, Sheet)> = Set(),
   breaks: List<(Text, Name)> = [],
+  holds: Set<(Text, Name)> = Set(),
 }
 
 // Checks that the server accepted a request just if it should have, and returns whether it did.
@@ -61,6 +72,14 @@ fn Model.is_valve(self, name: Name) -> Bool { @assets.get(name) is some((:valve,
 
 fn Model.has_break_on(self, name: Name) -> Bool { @breaks.any(open => open.1 == name) }
 
+fn Model.id_of(self, holder: Holder) -> Text? {
+  (try if holder == :oldest { @breaks.first() } else { @breaks.last() }).0
+}
+
+fn Model.holders_of(self, name: Name) -> List<Text> {
+  @holds.filter(hold => hold.1 == name).map(hold => hold.0).sorted()
+}
+
 // Takes the action on the server and on the model.
 fn Model.take_action(edit self, client: TestClient, action: Action) {
   match action {
@@ -73,7 +92,7 @@ fn Model.take_action(edit self, client: TestClient, action: Action) {
       }
     }
     :remove(name) => {
-      is_free = @assets.has(name) and not @has_break_on(name)
+      is_free = @assets.has(name) and not @has_break_on(name) and @holders_of(name).is_empty()
       if was_accepted(client.delete("/assets/{name.name}"), is_free) {
         _ = @assets.swap_remove(name)
         _ = @stuck.swap_remove(name)
@@ -118,8 +137,29 @@ fn Model.take_action(edit self, client: TestClient, action: Action) {
         if @is_valve(name) { @stuck.add(name) }
       }
     }
-    :close_oldest => if not @breaks.is_empty() {
-      expect client.delete("/breaks/{@breaks.remove(0).0}").status() == 204
+    :close_oldest => if @id_of(:oldest) is some(id) {
+      is_holder = @holds.any(hold => hold.0 == id)
+      expect client.delete("/breaks/{id}").status() == if is_holder { 409 } else { 204 }
+      if not is_holder { _ = @breaks.remove(0) }
+    }
+    :shut(holder, names) => if @id_of(holder) is some(id) {
+      can_shut = names.all(name => {
+        @holds.has((id, name)) or (@is_valve(name) and not @stuck.has(name))
+      })
+
+      if was_accepted(shut(client, id, names.map(name => name.name)), can_shut) {
+        for name in names { @holds.add((id, name)) }
+      }
+    }
+    :release(holder, names) => if @id_of(holder) is some(id) {
+      reply = release(client, id, names.map(name => name.name))
+      if was_accepted(reply, names.all(name => @is_valve(name))) {
+        @holds.retain(hold => hold.0 != id or not names.has(hold.1))
+        expect ids_at(reply, "open")
+          == joined(name => names.has(name) and @holders_of(name).is_empty())
+        expect ids_at(reply, "leave_shut")
+          == joined(name => names.has(name) and not @holders_of(name).is_empty())
+      }
     }
     :crash => {
       kill()
@@ -145,10 +185,12 @@ fn Model.checked_state(self, client: TestClient) -> State {
     shown = json.decode<views.AssetView>(client.get("/assets/{id}").body)
     expect shown.kind == kind and shown.ends == ends and shown.files.map(file => "{file}") == files
     expect (shown.stuck_since is not none) == @stuck.has(name)
+    expect shown.held_by == @holders_of(name)
 
     expect built.network.save(id, Asset { kind, ends })
     if shown.stuck_since is some(since) { expect built.network.mark_stuck(id, since) }
     for file in shown.files { built.archive.link(id, file) }
+    for holder in shown.held_by { built.holds.add(holder, [id]) }
   }
 
   built
@@ -160,6 +202,7 @@ fn Model.check_packs(self, client: TestClient, allowance: Size) {
     got = json.decode<Manifest>(client.get("/breaks/{id}/pack?allowance={allowance}").body)
     reported = Break { asset: label(name.name), note: "", reported_at: got.reported.reported_at }
     expect got == manifest.build(records, id, reported, allowance, got.built_at)
+    expect got.reported.holds.join(" ") == joined(valve => @holds.has((id, valve)))
     for valve in got.valves + got.fallbacks.flat_map(fallback => fallback.valves) {
       expect @breaks.all(open => open.1.name != valve.id)
     }
@@ -185,17 +228,25 @@ const street: List<Action> = [
   :report(:a),
 ]
 
+// A second break shares a valve with the first. Runs without it can remove more of the street.
+const second_crew: List<Action> = [:report(:b), :shut(:oldest, [:a1, :a10]), :shut(:newest, [:a10])]
+
 type Allowance = Int where 0 <= it <= 70
 
 test "the server's packs follow a plain model of its records" (
   actions: Actions,
   allowance: Allowance,
+  has_second_crew: Bool,
 ) with scenarios {
   set_time_limit(120s)
   with_server(() => {
     admin = log_in("admin")
     var model = Model {}
     for action in street { model.take_action(admin, action) }
+    if has_second_crew {
+      for action in second_crew { model.take_action(admin, action) }
+    }
+
     for action in actions {
       model.take_action(admin, action)
       model.check_packs(admin, allowance)
