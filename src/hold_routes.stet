@@ -1,15 +1,21 @@
-// The routes by which crews say which valves they are shutting, and which they are done with.
+// The routes by which crews say which valves they are shutting and releasing, and the outage that
+// comes of it.
 import error
 import json { Json }
 import server/http { Request, Response, SignedIn }
 import server/verbs { Verbs }
 import ./network { AssetId, Network }
+import ./outage
 import ./state { database }
 import ./views
 
 pub fn add_routes(edit router: http.Router<Text>) {
   router.write("POST /breaks/:id/shut", shut_valves)
   router.write("POST /breaks/:id/release", release_valves)
+
+  // Like a pack, this reads the whole network, and is needed most when the server is busy.
+  outages = http.Options { memory: 1 << 30, slow: :finish }
+  router.with(outages, group => group.read("GET /outage", show_outage))
 }
 
 data Valves is Json { valves: List<AssetId> } where valves.size <= 500, "has over 500 valves"
@@ -55,4 +61,8 @@ fn check_valve(network: Network, id: AssetId, at: Size) {
     refusal = error.conflict("only a valve can be held", code: "not_a_valve")
     fail error.with_field(refusal, "valves[{at}]")
   }
+}
+
+fn show_outage(_: SignedIn<Text>, request: Request) -> Response {
+  database.read(request, state => http.json_of(200, outage.build(state)))
 }

@@ -35,6 +35,11 @@ pub fn Holds.holders_of(self, valve: AssetId) -> List<Text> {
   @pairs.all_with_key(it => it.valve, valve).keys().map(key => key.0)
 }
 
+// Returns every valve that's held, in byte order.
+pub fn Holds.valves(self) -> List<AssetId> {
+  Set.of(@pairs.all().keys().map(key => key.1)).keys().sorted()
+}
+
 pub fn Holds.is_holder(self, holder: Text) -> Bool { @pairs.count_under(holder) > 0 }
 
 pub fn Holds.is_held(self, valve: AssetId) -> Bool { @pairs.count_by(it => it.valve, valve) > 0 }

@@ -2,6 +2,7 @@
 // one.
 import server/attachments { fake_file }
 import ./archive { Archive, FileKind }
+import ./holds { Holds }
 import ./network { Asset, AssetId, AssetKind, Label, Network }
 
 // Each asset is written as its id, its kind and its ends, as in "V1 valve A B". The kind may also
@@ -137,3 +138,61 @@ pub fn distances(pieces: [Piece]) -> Map<Place, Int> {
 }
 
 pub fn id_set(ids: [AssetId]) -> Set<Text> { Set.of(ids.map(id => "{id}")) }
+
+pub type Crew = ours | theirs | others
+
+// `crews` are those who hold the piece, if it's a valve.
+pub data HeldPiece { piece: Piece, crews: List<Crew> } where crews.size <= 2
+
+// A generated network with holds. It's sure to have a supply, which is its last piece.
+pub data Town { first: HeldPiece, rest: List<HeldPiece>, source: Place } where rest.size <= 12
+
+pub fn Town.pieces(self) -> List<Piece> {
+  ([@first] + @rest).map(held => held.piece) + [Piece { part: :main, from: @source, to: @source }]
+}
+
+// Returns the valves that any of these crews holds.
+pub fn Town.held_by(self, is_counted: fn(Crew) -> Bool) -> Set<Text> {
+  var valves = Set<Text>()
+  for at, held in [@first] + @rest {
+    is_valve = held.piece.part != :main and not held.piece.is_supply()
+    if is_valve and held.crews.any(crew => is_counted(crew)) { valves.add("A{at}") }
+  }
+
+  valves
+}
+
+// Each crew's name is the id of its break.
+pub fn Town.holds(self) -> Holds {
+  var built = Holds()
+  for crew in Crew.all {
+    built.add(crew.name, @held_by(it => it == crew).map(valve => label(valve)))
+  }
+
+  built
+}
+
+// Floods the network from its supplies, with these valves shut unless they're stuck.
+pub fn model_wet(pieces: [Piece], shut: Set<Text>) -> Set<Place> {
+  var wet = Set.of(pieces.filter(piece => piece.is_supply()).map(piece => piece.from))
+  for _ in Place.all {
+    for at, piece in pieces {
+      is_closed = piece.part == :valve and shut.has("A{at}")
+      if not is_closed and (wet.has(piece.from) or wet.has(piece.to)) {
+        wet.extend([piece.from, piece.to])
+      }
+    }
+  }
+
+  wet
+}
+
+// Returns the mains that have water with the first valves shut, and none with the second.
+pub fn model_dry(pieces: [Piece], before: Set<Text>, after: Set<Text>) -> List<Text> {
+  dried = model_wet(pieces, before).difference(model_wet(pieces, after))
+  List
+    .filled_by(pieces.size, at => at)
+    .filter(at => pieces[at].part == :main and dried.has(pieces[at].from))
+    .map(at => "A{at}")
+    .sorted()
+}

@@ -6,6 +6,7 @@ import server/scenarios { kill, Reply, start, TestClient }
 import ./archive { FileKind }
 import ./manifest { Manifest }
 import ./network { Asset, AssetKind }
+import ./outage { Outage }
 import ./samples { label, Place }
 import ./scenes { ids_at, log_in, release, report_break, save_assets, send_file, shut, with_server }
 import ./state { Break, State }
@@ -198,6 +199,7 @@ fn Model.checked_state(self, client: TestClient) -> State {
 
 fn Model.check_packs(self, client: TestClient, allowance: Size) {
   records = @checked_state(client)
+  expect json.decode<Outage>(client.get("/outage").body) == outage.build(records)
   for (id, name) in @breaks {
     got = json.decode<Manifest>(client.get("/breaks/{id}/pack?allowance={allowance}").body)
     reported = Break { asset: label(name.name), note: "", reported_at: got.reported.reported_at }
