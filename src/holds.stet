@@ -40,6 +40,11 @@ pub fn Holds.valves(self) -> List<AssetId> {
   Set.of(@pairs.all().keys().map(key => key.1)).keys().sorted()
 }
 
+// Returns the valves that any other break holds, once for each hold.
+pub fn Holds.valves_of_others(self, holder: Text) -> List<AssetId> {
+  @pairs.all().keys().filter(key => key.0 != holder).map(key => key.1)
+}
+
 pub fn Holds.is_holder(self, holder: Text) -> Bool { @pairs.count_under(holder) > 0 }
 
 pub fn Holds.is_held(self, valve: AssetId) -> Bool { @pairs.count_by(it => it.valve, valve) > 0 }

@@ -7,6 +7,7 @@ import ./allowance { Files, total }
 import ./archive { FileId, FileKind, FileName }
 import ./network { AssetId, Junction, Network }
 import ./pack { Pack }
+import ./shutoff
 import ./state { Break, State }
 import ./trace {
   adds_nothing_needless, are_apart, can_be_shut_off, covers_each_failure, is_connected, is_within,
@@ -27,6 +28,8 @@ pub data Manifest is Json {
   valves: List<AssetView>,
   valves_without_card: List<AssetId>,
   loose_ends: List<Junction>,
+  goes_dry: List<AssetId>,
+  fed_valves: List<AssetId>,
   fallbacks: List<Fallback>,
   files: List<Entry>,
   omitted: List<Entry>,
@@ -135,6 +138,7 @@ pub fn build(state: State, id: Str, reported: Break, allowance: Size, now: Momen
   is_isolated = not has_supply(state, section)
   first_valves = Set.of(section.boundary)
   valves = views_of(state, section.boundary)
+  effects = shutoff.effects(state.network, state.holds, id, section)
 
   manifest = Manifest {
     reported: break_view(state, id, reported),
@@ -147,6 +151,8 @@ pub fn build(state: State, id: Str, reported: Break, allowance: Size, now: Momen
     valves,
     valves_without_card: without_card(state, valves),
     loose_ends: loose_ends_in(state.network, section),
+    goes_dry: effects.goes_dry,
+    fed_valves: effects.fed_valves,
     fallbacks: chosen.fallbacks.map(zone => {
       fallback_for(state, chosen, zone, first_valves, is_isolated)
     }),
