@@ -2,14 +2,12 @@
 import json { Json }
 import ./network { AssetId }
 import ./state { State }
-import ./water { dried_mains, wet_junctions }
+import ./water { Layout }
 
 pub data Outage is Json { shut: List<AssetId>, dry: List<AssetId> }
 
 pub fn build(state: State) -> Outage {
   (network, shut) = (state.network, state.holds.valves())
-  Outage {
-    shut,
-    dry: dried_mains(network, wet_junctions(network, []), wet_junctions(network, shut)),
-  }
+  layout = Layout.of(network)
+  Outage { shut, dry: layout.dried_mains(layout.flood(network, []), layout.flood(network, shut)) }
 }

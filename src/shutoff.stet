@@ -2,21 +2,23 @@
 import ./holds { Holds }
 import ./network { AssetId, Network }
 import ./trace { Zone }
-import ./water { dried_mains, wet_junctions }
+import ./water { Layout }
 
 // Both lists are in byte order.
 pub data Effects { goes_dry: List<AssetId>, fed_valves: List<AssetId> }
 
 // The break's own holds don't count as shut before, so its crew's warnings last while it works.
 pub fn effects(network: Network, holds: Holds, holder: Text, section: Zone) -> Effects {
-  before = wet_junctions(network, holds.valves_of_others(holder))
-  after = wet_junctions(network, holds.valves() + section.boundary)
+  layout = Layout.of(network)
+  before = layout.flood(network, holds.valves_of_others(holder))
+  after = layout.flood(network, holds.valves() + section.boundary)
   inside = Set.of(section.inside)
   Effects {
-    goes_dry: dried_mains(network, before, after).filter(id => not inside.has(id)),
+    goes_dry: layout.dried_mains(before, after).filter(id => not inside.has(id)),
     fed_valves: section.boundary
       .filter(valve => {
-        network.asset(valve).ends.any(end => after.has(end) and not section.junctions.has(end))
+        network.asset(valve).ends
+          .any(end => layout.is_wet(after, end) and not section.junctions.has(end))
       })
       .sorted(),
   }

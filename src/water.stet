@@ -1,5 +1,5 @@
 // Where the water gets to while some valves are shut.
-import ./network { Asset, AssetId, Junction, Network }
+import ./network { AssetId, AssetKind, Junction, Network }
 
 // Whether a supply reaches the junction without passing a shut valve.
 pub spec fn has_water(network: Network, shut: [AssetId], junction: Junction) -> Bool {
@@ -24,51 +24,77 @@ spec fn is_supplied(network: Network, junction: Junction) -> Bool {
 spec fn flows_between(network: Network, shut: [AssetId], from: Junction, to: Junction) -> Bool {
   any id: AssetId {
     network.assets.row(id) is some(asset)
-      and asset.ends.has(from)
-      and asset.ends.has(to)
+      and (asset.ends == [from, to] or asset.ends == [to, from])
       and (not shut.has(id) or network.stuck_since.row(id) is not none)
   }
 }
 
-pub fn wet_junctions(network: Network, shut: [AssetId]) -> Set<Junction> {
-  closed = Set.of(shut.filter(valve => not network.stuck_since.has(valve)))
-  var wet = Set<Junction>(), waiting = supplied_junctions(network)
-  while waiting.pop() is some(junction) {
-    if not wet.has(junction) {
-      waiting.append(downstream(network, closed, junction))
-      wet.add(junction)
+// The network with its junctions numbered. A flood has to cover all of it, and is several times
+// faster over numbers than by looking up each junction's assets.
+pub type Layout { junctions: Set<Junction>, pipes: List<Pipe> }
+
+// An asset of any kind. A junction's number is its position, and a supply has the same one twice.
+data Pipe { id: AssetId, kind: AssetKind, from: Size, to: Size }
+
+// Whether each junction has water, by its number.
+pub type Flood = List<Bool>
+
+pub fn Layout.of(network: Network) -> Layout {
+  var junctions = Set<Junction>(), pipes = List<Pipe>()
+  for row in network.assets.all() {
+    asset = row.value()
+    from = number(edit junctions, asset.ends[0])
+    to = number(edit junctions, asset.ends[asset.ends.size - 1])
+    pipes.push(Pipe { id: row.key(), kind: asset.kind, from, to })
+  }
+
+  Layout { junctions, pipes }
+}
+
+fn number(edit junctions: Set<Junction>, junction: Junction) -> Size {
+  if junctions.position(junction) is some(at) { return at }
+  junctions.add(junction)
+  junctions.size - 1
+}
+
+pub fn Layout.flood(self, network: Network, shut: [AssetId]) -> Flood {
+  neighbors = @open_neighbors(network, shut)
+  var wet = List.filled(@junctions.size, false)
+  var waiting = @pipes.filter(pipe => pipe.kind == :supply).map(supply => supply.from)
+  while waiting.pop() is some(at) {
+    if not wet[at] {
+      wet[at] = true
+      waiting.extend(neighbors[at])
     }
   }
 
   wet
 }
 
-fn supplied_junctions(network: Network) -> List<Junction> {
-  var junctions = List<Junction>()
-  for row in network.assets.all() {
-    if row.value().kind == :supply { junctions.extend(row.value().ends) }
-  }
-
-  junctions
-}
-
-fn downstream(network: Network, closed: Set<AssetId>, from: Junction) -> List<Junction> {
-  network.assets_at(from)
-    .filter(((id, _)) => not closed.has(id))
-    .flat_map(((_, asset)) => asset.ends)
-}
-
-// Returns the mains that have water in the first of these and none in the second, in byte order.
-pub fn dried_mains(network: Network, before: Set<Junction>, after: Set<Junction>) -> List<AssetId> {
-  var mains = List<AssetId>()
-  for row in network.assets.all() {
-    asset = row.value()
-    if asset.kind == :main and is_wet(asset, before) and not is_wet(asset, after) {
-      mains.push(row.key())
+// Returns the junctions that water flows straight to from each one.
+fn Layout.open_neighbors(self, network: Network, shut: [AssetId]) -> List<List<Size>> {
+  closed = Set.of(shut.filter(valve => not network.stuck_since.has(valve)))
+  var neighbors = List.filled(@junctions.size, List<Size>())
+  for pipe in @pipes {
+    if pipe.kind != :supply and not closed.has(pipe.id) {
+      neighbors[pipe.from].push(pipe.to)
+      neighbors[pipe.to].push(pipe.from)
     }
   }
 
-  mains
+  neighbors
 }
 
-fn is_wet(asset: Asset, wet: Set<Junction>) -> Bool { asset.ends.all(end => wet.has(end)) }
+// For a junction that some asset has an end at.
+pub fn Layout.is_wet(self, flood: Flood, junction: Junction) -> Bool {
+  flood[@junctions.position(junction) else panic("the junction is in the network")]
+}
+
+// Returns the mains that have water in the first of these and none in the second, in byte order.
+pub fn Layout.dried_mains(self, before: Flood, after: Flood) -> List<AssetId> {
+  @pipes
+    .filter(pipe => pipe.kind == :main and pipe.is_wet(before) and not pipe.is_wet(after))
+    .map(pipe => pipe.id)
+}
+
+fn Pipe.is_wet(self, flood: Flood) -> Bool { flood[@from] and flood[@to] }
