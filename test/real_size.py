@@ -1,14 +1,17 @@
 #!/usr/bin/env python3
-"""Runs the built server at a city's size: its largest batch, its largest file and its worst packs."""
+"""Runs the built server at a city's size: its largest batch, its largest file, its worst packs
+and all the holds that it allows."""
 import hashlib
 import json
 import os
 import subprocess
 import time
+import urllib.error
 import urllib.request
 
 SIZE = int(os.environ.get("ASSETS", 200_000))
 BATCH = 5_000
+MAX_HOLDS = 100_000
 MIB = 1 << 20
 token = ""
 
@@ -37,12 +40,28 @@ def save_assets(assets):
         call("POST", "/assets", {"assets": assets[at:at + BATCH]})
 
 
-def pack_for(asset, allowance):
-    reported = json.load(call("POST", "/breaks", {"asset": asset}))
+def refusal(method, path, body):
+    try:
+        call(method, path, body)
+    except urllib.error.HTTPError as reply:
+        return reply.status, json.load(reply)["error"]
+
+
+def report(asset):
+    return "/breaks/" + json.load(call("POST", "/breaks", {"asset": asset}))["id"]
+
+
+def timed_get(name, path, limit=None):
     began = time.monotonic()
-    body = call("GET", f"/breaks/{reported['id']}/pack?allowance={allowance}").read()
-    print(f"a pack of {len(body):,} bytes took {time.monotonic() - began:.2f} s")
+    body = call("GET", path).read()
+    seconds = time.monotonic() - began
+    print(f"{name} of {len(body):,} bytes took {seconds:.2f} s")
+    assert limit is None or seconds <= limit
     return json.loads(body)
+
+
+def pack_for(asset, allowance):
+    return timed_get("a pack", f"{report(asset)}/pack?allowance={allowance}")
 
 
 def check_long_main():
@@ -78,6 +97,41 @@ def check_many_valves():
     assert pack["used_bytes"] == 50_000 and pack["omitted"] == []
 
 
+def scattered(prefix, number):
+    """A name of the greatest length, whose order says nothing of where it is."""
+    return hashlib.sha256(f"{prefix}{number}".encode()).hexdigest()
+
+
+def check_holds():
+    """A new street has a valve before each main, and its holds fill the quota."""
+    valves = [scattered("V", n) for n in range(MAX_HOLDS)]
+    mains = [scattered("M", n) for n in range(MAX_HOLDS)]
+    assets = [{"id": "TANK", "kind": "supply", "ends": [scattered("A", 0)]}]
+    for n in range(MAX_HOLDS):
+        near, middle, far = scattered("A", n), scattered("B", n), scattered("A", n + 1)
+        assets.append({"id": valves[n], "kind": "valve", "ends": [near, middle]})
+        assets.append({"id": mains[n], "kind": "main", "ends": [middle, far]})
+    save_assets(assets)
+
+    first, last = report(mains[0]), report(mains[-1])
+    pack = timed_get("a pack", f"{first}/pack?allowance=0", limit=2)
+    assert pack["goes_dry"] == sorted(mains[1:]) and pack["fed_valves"] == [valves[0]]
+
+    for at in range(0, MAX_HOLDS, 500):
+        call("POST", f"{last}/shut", {"valves": valves[at:at + 500]})
+    assert timed_get("an outage", "/outage", limit=2) == {"shut": sorted(valves), "dry": sorted(mains)}
+    pack = timed_get("a pack", f"{last}/pack?allowance=0", limit=2)
+    assert pack["reported"]["holds"] == sorted(valves) and pack["goes_dry"] == sorted(mains[:-1])
+
+    # A repeat adds no hold, so it works when the quota is full. One too many saves none.
+    call("POST", f"{last}/shut", {"valves": valves[:500]})
+    assert json.load(call("POST", f"{last}/release", {"valves": valves[:1]}))["open"] == valves[:1]
+    assert refusal("POST", f"{first}/shut", {"valves": valves[:2]}) == (409, "conflict")
+    call("POST", f"{first}/shut", {"valves": valves[1:2]})
+    released = json.load(call("POST", f"{last}/release", {"valves": valves[:500]}))
+    assert released == {"open": sorted(valves[:1] + valves[2:500]), "leave_shut": valves[1:2]}
+
+
 def upload_largest_file():
     chunks = (bytes([n % 251]) * MIB for n in range(1024))
     path = "/files?name=survey.tif&kind=site_photo&asset=SPUR"
@@ -97,6 +151,7 @@ def check_resumed_download(file_id):
 server = start()
 try:
     token = json.load(call("POST", "/login", {"name": "admin", "password": "a long password"}))["token"]
+    check_holds()
     check_long_main()
     check_many_valves()
     file_id = upload_largest_file()
@@ -106,6 +161,7 @@ try:
     server = start()
     assert pack_for("SPUR", 1024 * MIB)["files"][0]["id"] == file_id
     check_resumed_download(file_id)
+    assert len(timed_get("an outage", "/outage")["shut"]) == MAX_HOLDS - 499
 
     server.terminate()
     assert server.wait(30) == 0
