@@ -2,7 +2,7 @@
 // shutting it until they release it, and several breaks may hold the same one.
 import json { Json }
 import server/store
-import ./network { AssetId }
+import ./network { AssetId, in_byte_order, is_in_byte_order }
 
 pub data HoldIndexes { valve: store.Index<AssetId> }
 
@@ -35,19 +35,39 @@ pub fn Holds.holders_of(self, valve: AssetId) -> List<Text> {
   @pairs.all_with_key(it => it.valve, valve).keys().map(key => key.0)
 }
 
-// Returns every valve that's held, in byte order.
+// Returns every valve that's held.
 pub fn Holds.valves(self) -> List<AssetId> {
-  Set.of(@pairs.all().keys().map(key => key.1)).keys().sorted()
+  claim every valve: AssetId {
+    result.has(valve) == any holder: Text { @has(holder, valve) }
+  }
+
+  claim is_in_byte_order(result)
+
+  keys = @pairs.all().keys()
+  prove every key in keys { @has(key.0, key.1) }
+  in_byte_order(keys.map(key => key.1))
 }
 
 // Returns the valves that any other break holds, once for each hold.
 pub fn Holds.valves_of_others(self, holder: Text) -> List<AssetId> {
-  @pairs.all().keys().filter(key => key.0 != holder).map(key => key.1)
+  claim every valve: AssetId {
+    result.has(valve) == any other: Text { other != holder and @has(other, valve) }
+  }
+
+  keys = @pairs.all().keys().filter(key => key.0 != holder)
+  prove every key in keys { key.0 != holder and @has(key.0, key.1) }
+  keys.map(key => key.1)
 }
 
 pub fn Holds.is_holder(self, holder: Text) -> Bool { @pairs.count_under(holder) > 0 }
 
-pub fn Holds.is_held(self, valve: AssetId) -> Bool { @pairs.count_by(it => it.valve, valve) > 0 }
+pub fn Holds.is_held(self, valve: AssetId) -> Bool {
+  claim result == any holder: Text { @has(holder, valve) }
+
+  spec keys = @pairs.rows_with(it => it.valve, valve).keys()
+  prove if keys.size > 0 { keys.has(keys[0]) and @has(keys[0].0, valve) }
+  @pairs.count_by(it => it.valve, valve) > 0
+}
 
 pub fn Holds.add(edit self, holder: Text, valves: [AssetId]) {
   // The break gains just these holds, and no hold ends.
@@ -89,9 +109,10 @@ pub fn Holds.instructions_for(self, valves: [AssetId]) -> Instructions {
     valves.has(valve) == (result.open.has(valve) or result.leave_shut.has(valve))
   }
 
-  in_order = Set.of(valves).keys().sorted()
+  claim is_in_byte_order(result.open) and is_in_byte_order(result.leave_shut)
+
   Instructions {
-    open: in_order.filter(valve => not @is_held(valve)),
-    leave_shut: in_order.filter(valve => @is_held(valve)),
+    open: in_byte_order(valves.filter(valve => not @is_held(valve))),
+    leave_shut: in_byte_order(valves.filter(valve => @is_held(valve))),
   }
 }

@@ -5,15 +5,16 @@ part promises, proofs/manifest, proofs/fallbacks
 import json { Json }
 import ./allowance { Files, total }
 import ./archive { FileId, FileKind, FileName }
-import ./network { AssetId, Junction, Network }
+import ./network { AssetId, is_in_byte_order, Junction, Network }
 import ./pack { Pack }
-import ./shutoff
+import ./shutoff { Effects }
 import ./state { Break, State }
 import ./trace {
   adds_nothing_needless, are_apart, can_be_shut_off, covers_each_failure, is_connected, is_within,
   lies_beyond, lists_only_its_own, stays_in, stays_out, Zone,
 }
 import ./views { asset_view, AssetView, break_view, BreakView }
+import ./water { has_water, loses_water }
 
 // `files` is in the order to download them. `is_isolated` is false if the section has a supply in
 // it, which closing `valves` won't shut off.
@@ -133,12 +134,19 @@ pub fn build(state: State, id: Str, reported: Break, allowance: Size, now: Momen
     are_loose_ends(state.network, result.added_by(fallback), fallback.loose_ends)
   }
 
+  // It names just the mains outside its section that lose water, and just the valves still fed.
+  claim result.warns_truly(
+    state.network,
+    before: state.holds.valves_of_others(id),
+    after: state.holds.valves() + result.valves.map(valve => valve.id),
+  )
+
   chosen = pack.build(state.network, state.archive, reported.asset, allowance)
   Pack { section, essential_files, fallback_files, .. } = chosen
   is_isolated = not has_supply(state, section)
   first_valves = Set.of(section.boundary)
   valves = views_of(state, section.boundary)
-  effects = shutoff.effects(state.network, state.holds, id, section)
+  Effects { goes_dry, fed_valves } = shutoff.effects(state.network, state.holds, id, section)
 
   manifest = Manifest {
     reported: break_view(state, id, reported),
@@ -151,8 +159,8 @@ pub fn build(state: State, id: Str, reported: Break, allowance: Size, now: Momen
     valves,
     valves_without_card: without_card(state, valves),
     loose_ends: loose_ends_in(state.network, section),
-    goes_dry: effects.goes_dry,
-    fed_valves: effects.fed_valves,
+    goes_dry,
+    fed_valves,
     fallbacks: chosen.fallbacks.map(zone => {
       fallback_for(state, chosen, zone, first_valves, is_isolated)
     }),
@@ -166,6 +174,13 @@ pub fn build(state: State, id: Str, reported: Break, allowance: Size, now: Momen
   proof joins_distinct(manifest.files, manifest.omitted)
   proof fallbacks_are_shown(state, chosen, manifest)
   proof loose_ends_are_shown(state, chosen, manifest)
+  proof effects_are_shown(
+    state,
+    section,
+    manifest,
+    state.holds.valves_of_others(id),
+    state.holds.valves(),
+  )
   manifest
 }
 

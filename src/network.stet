@@ -14,6 +14,18 @@ fn is_label(text: Str) -> Bool {
 pub type AssetId = Label
 pub type Junction = Label
 
+// It's strict, so no label comes twice.
+pub spec fn is_in_byte_order(labels: [Label]) -> Bool {
+  every at in 1..labels.size { labels[at - 1] < labels[at] }
+}
+
+pub fn in_byte_order(labels: [Label]) -> List<Label> {
+  claim is_in_byte_order(result)
+  claim every label: Label { result.has(label) == labels.has(label) }
+
+  Set.of(labels).keys().sorted()
+}
+
 pub type AssetKind = main | valve | supply
 pub AssetKind is Json
 

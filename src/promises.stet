@@ -107,11 +107,6 @@ spec fn are_loose_ends(network: Network, assets: [AssetView], listed: [Junction]
   }
 }
 
-// It's strict, so no junction comes twice.
-spec fn is_in_byte_order(junctions: [Junction]) -> Bool {
-  every at in 1..junctions.size { junctions[at - 1] < junctions[at] }
-}
-
 spec fn has_card(state: State, valve: AssetId) -> Bool {
   any file: FileId {
     state.archive.is_linked(valve, file) and state.archive.documents.row(file)?.kind == :valve_card
@@ -121,6 +116,23 @@ spec fn has_card(state: State, valve: AssetId) -> Bool {
 spec fn are_without_card(state: State, valves: [AssetView], listed: [AssetId]) -> Bool {
   opaque
   listed == valves.filter(valve => not has_card(state, valve.id)).map(valve => valve.id)
+}
+
+// `before` and `after` are the valves that are shut then.
+spec fn Manifest.warns_truly(self, network: Network, before: [AssetId], after: [AssetId]) -> Bool {
+  opaque
+  is_in_byte_order(@goes_dry)
+    and is_in_byte_order(@fed_valves)
+    and (every id: AssetId {
+      @goes_dry.has(id) == (loses_water(network, before, after, id) and not names(@section, id))
+    })
+    and every id: AssetId {
+      @fed_valves.has(id) == any valve in @valves {
+        valve.id == id and any end in valve.ends {
+          not reaches(@section, end) and has_water(network, after, end)
+        }
+      }
+    }
 }
 
 // What the water reaches once the crew has turned to this fallback, and the valves that they close.

@@ -58,6 +58,33 @@ spec fn lists_loose_junctions(network: Network, zone: Zone, listed: [Junction]) 
   }
 }
 
+proof fn effects_are_shown(
+  state: State,
+  zone: Zone,
+  manifest: Manifest,
+  before: [AssetId],
+  held: [AssetId],
+) {
+  require are_views_of(state, manifest.section, zone.inside),
+    are_views_of(state, manifest.valves, zone.boundary)
+  require every junction: Junction {
+    reaches(manifest.section, junction) == zone.junctions.has(junction)
+  }
+
+  require Effects { goes_dry: manifest.goes_dry, fed_valves: manifest.fed_valves }.are_for(
+    state.network,
+    before,
+    held + zone.boundary,
+    zone,
+  )
+  claim manifest.warns_truly(state.network, before, held + manifest.valves.map(valve => valve.id))
+
+  prove identical(manifest.valves.map(valve => valve.id), zone.boundary)
+
+  views_match(state, manifest.section, zone.inside)
+  views_match(state, manifest.valves, zone.boundary)
+}
+
 proof fn region_holds_zone(network: Network, broken: AssetId, zone: Zone, region: Zone) {
   require is_traced(network, broken, zone)
   require can_be_shut_off(network, region), is_within(network, broken, region)
