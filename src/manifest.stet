@@ -275,9 +275,9 @@ fn listing(state: State, essential: Files, fallback: Files) -> List<Entry> {
   claim essential_bytes(result) == total(essential)
 
   (first, second) = (entries(state, essential, :essential), entries(state, fallback, :fallback))
-  proof entries_match(state, first, essential, :essential)
-  proof entries_match(state, second, fallback, :fallback)  // Both halves are made alike.
-  proof joins_distinct(first, second)                      // And no file is in both.
+  proof entries_match(state, first, essential, :essential)  // Each half lists its files.
+  proof entries_match(state, second, fallback, :fallback)   // Both halves are made alike.
+  proof joins_distinct(first, second)                       // And no file is in both.
   first + second
 }
 

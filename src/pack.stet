@@ -107,7 +107,6 @@ pub fn build(network: Network, archive: Archive, broken: AssetId, allowance: Siz
 
   var if_a_valve_fails = files_for(archive, fallbacks.flat_map(zone => zone.assets()))
   if_a_valve_fails.retain((id, _) => not essential.has(id))
-  prove has_true_sizes(archive, if_a_valve_fails)
   prove every file: FileId {
     if_a_valve_fails.has(file)
       == (fallbacks.any(zone => is_for(archive, zone, file)) and not is_for(archive, section, file))

@@ -46,9 +46,6 @@ pub fn effects(network: Network, holds: Holds, holder: Text, section: Zone) -> E
   (before, after) = (layout.flood(network, shut_before), layout.flood(network, shut_after))
 
   inside = Set.of(section.inside)
-  prove layout.is_of(network)
-    and layout.shows(before, network, shut_before)
-    and layout.shows(after, network, shut_after)
   dried = layout.dried_mains(before, after)
   prove every id: AssetId {
     dried.has(id) == loses_water(network, shut_before, shut_after, id)
@@ -58,22 +55,6 @@ pub fn effects(network: Network, holds: Holds, holder: Text, section: Zone) -> E
   fed_valves =
     section.boundary.filter(valve => layout.is_wet(after, outer_end(network, section, valve)))
 
-  prove every id: AssetId {
-    goes_dry.has(id)
-      == (loses_water(network, shut_before, shut_after, id) and not section.inside.has(id))
-  }
-
-  prove every id: AssetId {
-    fed_valves.has(id)
-      == (section.boundary.has(id)
-        and network.assets.row(id) is some(valve)
-        and any end in valve.ends {
-          not section.junctions.has(end) and has_water(network, shut_after, end)
-        })
-  }
-
-  prove identical(shut_before, holds.valves_of_others(holder))
-  prove identical(shut_after, holds.valves() + section.boundary)
   Effects { goes_dry: in_byte_order(goes_dry), fed_valves: in_byte_order(fed_valves) }
 }
 

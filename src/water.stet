@@ -122,11 +122,14 @@ pub fn Layout.flood(self, network: Network, shut: [AssetId]) -> Flood {
 
   while waiting.pop() is some(at) {
     invariant wet.size == names.size
+
+    // The flood gets only where water does.
     invariant every next in waiting { next < names.size and has_water(network, shut, names[next]) }
     invariant every done in 0..names.size {
       if wet[done] { has_water(network, shut, names[done]) }
     }
 
+    // And it misses no supply, and no way on from where it has been.
     invariant every start in 0..names.size {
       if is_supplied(network, names[start]) { wet[start] or waiting.has(start) }
     }
