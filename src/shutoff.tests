@@ -1,5 +1,6 @@
 import server/scenarios { TestClient }
 import ./manifest
+import ./outage
 import ./samples { flood, model_dry, model_wet, network_from, Town }
 import ./scenes { ids_at, listed, report_break, save_assets, send_file, shut, with_ring }
 import ./state { Break, State }
@@ -118,4 +119,17 @@ test "a pack's warnings agree with flooding the network, and holds don't change 
   }
 
   expect got.fed_valves.map(id => "{id}") == fed.sorted()
+}
+
+test "a crew that shuts its pack's valves dries no main that the pack didn't name" (town: Town) {
+  var state = State { network: network_from(town.pieces()), holds: town.holds() }
+  reported = Break { asset: "A0", note: "", reported_at: Moment.epoch() }
+  got = manifest.build(state, "ours", reported, 0, Moment.epoch())
+  was_dry = outage.build(state).dry
+
+  state.holds.add("ours", got.valves.map(valve => valve.id))
+  is_dry = outage.build(state).dry
+  warned = got.goes_dry + got.section.map(asset => asset.id)
+  expect is_dry.all(id => was_dry.has(id) or warned.has(id))
+  expect got.goes_dry.all(id => is_dry.has(id))
 }
