@@ -50,7 +50,8 @@
   valve that the break holds already, or releasing one that it doesn't hold, is no error.
 - Shutting or releasing takes up to 500 ids, all or none. More get 400, as does a malformed id, and
   then an unknown break gets 404. Otherwise the first bad id decides the 409, and `field` says which it
-  is: `unknown_asset`, `not_a_valve`, or, only when shutting, `stuck_valve`.
+  is: `unknown_asset`, `not_a_valve`, or, only when shutting, `stuck_valve`. A body over 64 KiB gets
+  413 before any of those, as on other routes.
 - A release that's repeated under its `idempotency-key` drops no more holds, but its `open` and
   `leave_shut` are worked out again, since one of its valves may have been shut in the meantime.
 - Closing a break that holds a valve, or removing a held valve, gets 409 `still_held`, unless that
@@ -100,5 +101,7 @@
   2,000 bytes. All crews share the quotas of breaks and holds, so when one is full, everyone gets 409
   for another until some are closed or released.
 - A pack gets 507 if it takes over 1 GiB to build, as one with 6,000,000 links does, counting its
-  fallbacks'. Removing a file gets 422 if it takes over a second, as one with 400,000 links does.
+  fallbacks'. Every pack reads the whole network, as the outage does, and 3,000,000 assets with the
+  longest names fit in that, but 4,500,000 don't.
+- Removing a file gets 422 if it takes over a second, as one with 400,000 links does.
 - Anyone but an admin who forgets their password is removed and added again.
