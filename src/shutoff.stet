@@ -55,6 +55,16 @@ pub fn effects(network: Network, holds: Holds, holder: Text, section: Zone) -> E
   fed_valves =
     section.boundary.filter(valve => layout.is_wet(after, outer_end(network, section, valve)))
 
+  // This keeps the proof quick.
+  prove every id: AssetId {
+    fed_valves.has(id)
+      == (section.boundary.has(id)
+        and network.assets.row(id) is some(valve)
+        and any end in valve.ends {
+          not section.junctions.has(end) and has_water(network, shut_after, end)
+        })
+  }
+
   Effects { goes_dry: in_byte_order(goes_dry), fed_valves: in_byte_order(fed_valves) }
 }
 

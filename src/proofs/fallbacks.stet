@@ -282,6 +282,12 @@ proof fn joined_is_shut_off(
 
   share_only_valves(state.network, first, zone)
   prove every valve in valves { names(valves, valve.id) }
+
+  // This keeps the proof quick.
+  prove every valve in valves {
+    first.boundary.has(valve.id) != zone.boundary.has(valve.id)
+      and any end in valve.ends { not first.junctions.has(end) and not zone.junctions.has(end) }
+  }
 }
 
 proof fn joined_has_supplies(
