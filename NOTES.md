@@ -1,10 +1,10 @@
 # Notes
 
 ## Open questions about the spec
-- **What does a break get for shutting a valve that it holds already, if that valve has since become
-  stuck?** The ticket calls the first no error, and the second `stuck_valve`. It gets 204, since the
-  request may be a repeat whose first reply was lost, and a refusal would say that nothing was held.
-  The valve's `stuck_since` and the pack still show that it's stuck.
+- **Should correcting a break onto a working valve mark that valve as stuck?** The ticket says that a
+  correction leaves every asset as it was. But rule 2 says that a valve with an open break never ends
+  a trace, and the mark is how packs, the outage and shutting know of it. So the valve is marked, as a
+  report would mark it. Otherwise another crew could be told to rely on a valve that's known to be broken.
 
 ## Rules that must always hold
 1. Closing the valves that a pack names leaves no open path out of the broken section.
@@ -24,6 +24,8 @@
 11. A crew is never told to open a valve that a break still holds, and a hold ends only when it is
     released.
 12. A pack's `goes_dry` and the outage's `dry` name every main that loses water, and no other.
+13. A corrected break keeps its id, the time of its report and every valve that it holds.
+14. A correction that's refused changes nothing.
 
 ## Other rules
 - A water network's plans are sensitive, so nobody can sign up. An admin adds crews and records staff.
@@ -41,13 +43,25 @@
 - An asset's kind can't change, and one with an open break can't be removed. Both get 409.
 - Saving a valve again doesn't clear its stuck mark. But one that's removed and added again is a new
   valve, so reloading the network by removing everything first loses what the crews have found.
-- A break may be on any asset. Reporting one on a valve marks it as stuck, and closing the break
-  doesn't clear that. Clearing the mark gets 409 until every break on the valve is closed.
+- A break may be on any asset. Reporting one on a valve, or correcting one onto it, marks it as stuck
+  from then, unless it's stuck already. Closing the break or correcting it to another asset doesn't
+  clear that. Clearing the mark gets 409 while any open break is on the valve.
   If older data has such a valve unmarked, the server marks it when it starts.
 - Any crew may close any break, and that break's pack is then gone.
+- Any member may correct any break's `asset`, `note` or both. A field that's left out keeps its value,
+  an empty `note` clears the note, and a correction that changes nothing is no error. The break keeps
+  its place in the list, and its holds even if its new pack doesn't name them. Nothing else changes,
+  apart from that stuck mark.
+- A correction with a malformed value, a null or an unknown field gets 400, as a report does. Otherwise
+  an unknown break gets 404, and then an unknown asset 409 `unknown_asset`. It isn't another break, so
+  it works while the quota of breaks is full.
+- A correction that's repeated under its `idempotency-key` gets its first reply, and doesn't undo a
+  later correction.
 - A break holds a valve from when its crew says that they're shutting it until they release it. Any
   member may do either, for any break and any valve, and several breaks may hold one valve. Shutting a
   valve that the break holds already, or releasing one that it doesn't hold, is no error.
+- Shutting a valve that the break holds already gets 204 even if the valve has since become stuck, since
+  the request may be a repeat whose first reply was lost. Its `stuck_since` and the pack still show that.
 - Shutting or releasing takes up to 500 ids, all or none. More get 400, as does a malformed id, and
   then an unknown break gets 404. Otherwise the first bad id decides the 409, and `field` says which it
   is: `unknown_asset`, `not_a_valve`, or, only when shutting, `stuck_valve`. A body over 64 KiB gets
