@@ -11,6 +11,7 @@ import ./views { break_view, BreakView, PageRequest }
 pub fn add_routes(edit router: http.Router<Text>) {
   router.write("POST /breaks", report)
   router.read("GET /breaks", list)
+  router.write("POST /breaks/:id/correct", correct)
   router.write("DELETE /breaks/:id", close)
 
   // Where valves are missing or stuck, a pack can describe the whole network. It's needed most just
@@ -42,6 +43,22 @@ fn list(_: SignedIn<Text>, request: Request, wanted: PageRequest) -> BreakPage {
     rows = state.breaks.all()
     page = rows.page(wanted.from, wanted.limit, (id, reported) => break_view(state, id, reported))
     BreakPage { breaks: page.items, next: page.next }
+  })
+}
+
+// A field that's left out keeps its value. As in a report, neither may be null.
+data Correction { asset: AssetId?, note: Note? }
+Correction is Json { null_is_none = false }
+
+fn correct(caller: SignedIn<Text>, request: Request, id: Str, sent: Correction) -> Response {
+  database.write(request, caller, (state, tx) => {
+    if not state.breaks.has(id) { fail error.not_found() }
+    if sent.asset is some(asset) and not state.network.assets.has(asset) {
+      fail views.unknown_asset()
+    }
+
+    corrected = state.correct_break(id, sent.asset, sent.note, tx.now)
+    http.json_of(200, break_view(state, id, corrected))
   })
 }
 

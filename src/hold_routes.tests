@@ -1,10 +1,8 @@
 import tasks
 import server/scenarios { anonymous, kill, power_loss, Reply, start }
-import ./scenes { hire, ids_at, release, report_break, save_assets, shut, with_ring }
+import ./scenes { hire, ids_at, refusal, release, report_break, save_assets, shut, with_ring }
 
 with scenarios
-
-fn refusal(reply: Reply) -> Text { "{reply.status()} {reply.text_at("error")}" }
 
 test "a break holds what its crew shuts, wherever the break or the valve is shown" {
   with_ring((admin, x) => {

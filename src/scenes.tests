@@ -62,6 +62,16 @@ pub fn report_break(client: TestClient, asset: Str) -> Reply {
   client.post("/breaks", json.object().put("asset", asset).finish())
 }
 
+pub fn correct_break(client: TestClient, id: Str, correction: Str) -> Reply {
+  client.post("/breaks/{id}/correct", correction)
+}
+
+pub fn move_break(client: TestClient, id: Str, asset: Str) -> Reply {
+  correct_break(client, id, json.object().put("asset", asset).finish())
+}
+
+pub fn refusal(reply: Reply) -> Text { "{reply.status()} {reply.text_at("error")}" }
+
 pub fn shut(client: TestClient, holder: Str, valves: [Str]) -> Reply {
   client.post("/breaks/{holder}/shut", json.object().put("valves", valves).finish())
 }

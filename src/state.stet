@@ -203,6 +203,23 @@ pub fn State.has_break_on(self, asset: AssetId) -> Bool {
   @breaks.count_by(it => it.asset, asset) > 0
 }
 
+// Changes whichever of an open break's asset and note are given, and returns the corrected break.
+pub fn State.correct_break(
+  edit self,
+  id: Text,
+  asset: AssetId?,
+  note: Note?,
+  now: Moment,
+) -> Break {
+  was = @breaks.get(id) else panic("the break is open")
+  corrected = Break { ..was, asset: asset else was.asset, note: note else was.note }
+  @breaks.put(id, corrected)
+
+  // As for a report, or another break's pack could tell a crew to rely on a broken valve.
+  _ = @network.mark_stuck(corrected.asset, now)
+  corrected
+}
+
 // The rules only look at changes, and a store may be older than the one that keeps these valves
 // marked. Each is marked from its first open break, since breaks are in the order of their reports.
 pub fn State.mark_broken_valves(edit self) {
