@@ -218,3 +218,44 @@ test "a break that's corrected onto a valve marks it as stuck, so no crew is tol
     expect carl.get("/assets/V2").text_at("stuck_since") == since
   })
 }
+
+test "a correction that's repeated under its key doesn't undo a later one" {
+  with_noted_break((carl, x) => {
+    keyed = carl.with_header("idempotency-key", "k")
+    first = move_break(keyed, x, "M2")
+    expect move_break(carl, x, "M3").status() == 200
+    expect move_break(keyed, x, "M2").body == first.body
+    expect listed(carl.get("/breaks"), "breaks", "asset") == "M3"
+  })
+}
+
+test "when two crews correct different fields as a third shuts a valve, all three are kept" {
+  with_noted_break((carl, x) => {
+    statuses = simulate(only: [], () => tasks.map_index(3, i => match i {
+      0 => move_break(carl, x, "M2").status()
+      1 => correct_break(carl, x, `{"note":"new"}`).status()
+      else => shut(carl, x, ["V1"]).status()
+    }))
+
+    got = correct_break(carl, x, `{}`)
+    expect statuses == [200, 200, 204] and told(got) == "M2 | new" and ids_at(got, "holds") == "V1"
+  })
+}
+
+test "a correction doesn't bring back a break that's being closed, or use an asset that's going" {
+  with_noted_break((carl, x) => {
+    admin = log_in("admin")
+    is_closing = each(true, false)
+    path = if is_closing { "/breaks/{x}" } else { "/assets/M2" }
+    statuses = simulate(only: [], () => tasks.map_index(2, i => {
+      if i == 0 { move_break(carl, x, "M2").status() } else { admin.delete(path).status() }
+    }))
+
+    outcome = "{statuses[0]} {statuses[1]} | {listed(carl.get("/breaks"), "breaks", "asset")}"
+    expect if is_closing {
+      outcome == "200 204 | " or outcome == "404 204 | "
+    } else {
+      outcome == "200 409 | M2" or outcome == "409 204 | M1"
+    }
+  })
+}

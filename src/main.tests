@@ -1,9 +1,12 @@
 // These tests find every route by themselves, including any that's added later.
+import json
 import server/access_test { Customer }
 import server/request_search
 import server/scenarios { anonymous }
 import server/two_worlds
-import ./scenes { hire, log_in, report_break, save_assets, send_file, shut, with_server }
+import ./scenes {
+  correct_break, hire, log_in, report_break, save_assets, send_file, shut, with_server,
+}
 
 // Everyone works for one utility, so this sets up a depot's people and their street.
 fn set_up_depot(name: Str) -> Customer {
@@ -22,6 +25,7 @@ fn set_up_depot(name: Str) -> Customer {
   _ = crew.put("/assets/{valve}/stuck", "")
   reported = report_break(crew, pipe).text_at("id")
   _ = shut(crew, reported, [gate])
+  _ = correct_break(crew, reported, json.object().put("asset", pipe).put("note", name).finish())
   _ = crew.get("/breaks/{reported}/pack?allowance=20")
   _ = report_break(crew, pipe)  // This one holds nothing, so it can be closed.
 

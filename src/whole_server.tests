@@ -8,8 +8,11 @@ import ./manifest { Manifest }
 import ./network { Asset, AssetKind }
 import ./outage { Outage }
 import ./samples { label, Place }
-import ./scenes { ids_at, log_in, release, report_break, save_assets, send_file, shut, with_server }
-import ./state { Break, State }
+import ./scenes {
+  correct_break, ids_at, listed, log_in, release, report_break, save_assets, send_file, shut,
+  with_server,
+}
+import ./state { Break, Note, State }
 import ./views
 
 // Some names begin with others, as a slip in a lookup by prefix would need.
@@ -29,6 +32,12 @@ table Sheet | bytes: Size {
 fn Sheet.contents(self) -> Text { @name.pad_end(@bytes) }
 fn Sheet.id(self) -> Text { fake_file(@contents()).sha256 }
 
+table Remark | note: Note {
+  cleared    | ""
+  north      | "North verge"
+  south      | "South verge"
+}
+
 type Holder = oldest | newest
 type Names = List<Name> where it.size <= 2
 
@@ -42,6 +51,7 @@ type Action =
   | unlink(Name, Sheet)
   | remove_file(Sheet)
   | report(Name)
+  | correct(Holder, Name?, Remark?)
   | close_oldest
   | shut(Holder, Names)
   | release(Holder, Names)
@@ -49,12 +59,14 @@ type Action =
 
 type Actions = List<Action> where it.size <= 24
 
+data OpenBreak { id: Text, on: Name, note: Note, reported_at: Moment }
+
 data Model {
   assets: Map<Name, (AssetKind, List<Place>)> = Map(),
   stuck: Set<Name> = Set(),
   files: Map<Sheet, FileKind> = Map(),
   links: Set<(Name, Sheet)> = Set(),
-  breaks: List<(Text, Name)> = [],
+  breaks: List<OpenBreak> = [],
   holds: Set<(Text, Name)> = Set(),
 }
 
@@ -71,10 +83,10 @@ fn was_accepted(reply: Reply, is_valid: Bool) -> Bool {
 
 fn Model.is_valve(self, name: Name) -> Bool { @assets.get(name) is some((:valve, _)) }
 
-fn Model.has_break_on(self, name: Name) -> Bool { @breaks.any(open => open.1 == name) }
+fn Model.has_break_on(self, name: Name) -> Bool { @breaks.any(open => open.on == name) }
 
 fn Model.id_of(self, holder: Holder) -> Text? {
-  (try if holder == :oldest { @breaks.first() } else { @breaks.last() }).0
+  (try if holder == :oldest { @breaks.first() } else { @breaks.last() }).id
 }
 
 fn Model.holders_of(self, name: Name) -> List<Text> {
@@ -134,8 +146,25 @@ fn Model.take_action(edit self, client: TestClient, action: Action) {
     :report(name) => {
       reply = report_break(client, name.name)
       if was_accepted(reply, @assets.has(name)) {
-        @breaks.push((reply.text_at("id"), name))
+        shown = json.decode<views.BreakView>(reply.body)
+        @breaks.push(OpenBreak { id: shown.id, on: name, note: "", reported_at: shown.reported_at })
         if @is_valve(name) { @stuck.add(name) }
+      }
+    }
+    :correct(holder, to, remark) => if @id_of(holder) is some(id) {
+      var sent = json.object()
+      if to is some(name) { sent = sent.put("asset", name.name) }
+      if remark is some(new) { sent = sent.put("note", new.note) }
+      reply = correct_break(client, id, sent.finish())
+      if was_accepted(reply, to.map(name => @assets.has(name)) else true) {
+        at = if holder == :oldest { 0 } else { @breaks.size - 1 }
+        if remark is some(new) { @breaks[at].note = new.note }
+        if to is some(name) {
+          @breaks[at].on = name
+          if @is_valve(name) { @stuck.add(name) }
+        }
+
+        expect reply.body == client.get("/breaks").json_at("breaks.{at}")
       }
     }
     :close_oldest => if @id_of(:oldest) is some(id) {
@@ -200,13 +229,14 @@ fn Model.checked_state(self, client: TestClient) -> State {
 fn Model.check_packs(self, client: TestClient, allowance: Size) {
   records = @checked_state(client)
   expect json.decode<Outage>(client.get("/outage").body) == outage.build(records)
-  for (id, name) in @breaks {
+  expect listed(client.get("/breaks"), "breaks") == @breaks.map(open => open.id).join(" ")
+  for OpenBreak { id, on, note, reported_at } in @breaks {
     got = json.decode<Manifest>(client.get("/breaks/{id}/pack?allowance={allowance}").body)
-    reported = Break { asset: label(name.name), note: "", reported_at: got.reported.reported_at }
+    reported = Break { asset: label(on.name), note, reported_at }
     expect got == manifest.build(records, id, reported, allowance, got.built_at)
     expect got.reported.holds.join(" ") == joined(valve => @holds.has((id, valve)))
     for valve in got.valves + got.fallbacks.flat_map(fallback => fallback.valves) {
-      expect @breaks.all(open => open.1.name != valve.id)
+      expect @breaks.all(open => open.on.name != valve.id)
     }
 
     for entry in got.files {
