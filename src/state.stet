@@ -65,6 +65,13 @@ pub State is saved_state.Stored {
       tx.keeps_rule("an open break is on an asset that exists", breaks_hold(before, after))
     proved require kept_breaks
 
+    times_are_fixed = breaks.all_changes(before.breaks, (_, was, now) => {
+      was is none or now is none or was?.reported_at == now?.reported_at
+    })
+
+    kept_times = tx.keeps_rule("a break keeps the time of its report", times_are_fixed)
+    proved require kept_times
+
     kinds_are_fixed = network.assets.all_changes(before.network.assets, (_, was, now) => {
       was is none or now is none or was?.kind == now?.kind
     })
@@ -211,6 +218,23 @@ pub fn State.correct_break(
   note: Note?,
   now: Moment,
 ) -> Break {
+  // The break keeps its id and the time of its report, and whatever wasn't given.
+  claim @breaks.row(id) == some(result)
+  claim (old @breaks).row(id) is some(first)
+    and result.reported_at == first.reported_at
+    and result.asset == (asset else first.asset)
+    and result.note == (note else first.note)
+
+  // No hold ends or begins, and every other break, asset and file stays as it was.
+  claim identical(@holds, old @holds) and identical(@archive, old @archive)
+  claim @breaks.differs_only_at(old @breaks, id)
+  claim identical(@network.assets, old @network.assets)
+
+  // No stuck mark is cleared or redated, and only the break's own valve can gain one.
+  claim @is_marked_for(id) and keeps_marks(old @network, @network)
+  claim @network.stuck_since.differs_only_at(old @network.stuck_since, result.asset)
+  claim if @network.assets.row(result.asset)?.kind != :valve { identical(@network, old @network) }
+
   was = @breaks.get(id) else panic("the break is open")
   corrected = Break { ..was, asset: asset else was.asset, note: note else was.note }
   @breaks.put(id, corrected)

@@ -64,6 +64,14 @@ test "an open break is on an asset that exists" {
   expect not is_allowed(:records, state => state.network.remove("M1"))
 }
 
+test "a break keeps the time of its report" {
+  later = Moment.from_seconds(1)
+  expect is_allowed(:crew, state => { _ = state.correct_break("0", "V1", "new", later) })
+  expect not is_allowed(:crew, state => {
+    state.breaks.put("0", Break { asset: "M1", note: "", reported_at: later })
+  })
+}
+
 test "an asset keeps its kind" {
   kind = each(AssetKind.main, :valve)
   expect is_allowed(:records, state => {
@@ -78,6 +86,12 @@ test "a valve that's reported broken is marked as stuck" {
     add_break(edit state, 1, "V1")
     _ = state.network.mark_stuck("V1", Moment.epoch())
   })
+}
+
+test "a break can't be moved to an unknown asset, or to a valve that's left unmarked" {
+  asset = AssetId(each("V1", "V2", "M9"))
+  expect is_allowed(:crew, state => { _ = state.breaks.update("0", open => open.asset = asset) })
+    == (asset == "V2")
 }
 
 test "a valve stays marked as stuck while a break on it is open" {
