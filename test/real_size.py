@@ -1,17 +1,20 @@
 #!/usr/bin/env python3
 """Runs the built server at a city's size: its largest batch, its largest file, its worst packs
-and all the holds that it allows."""
+and all the holds and breaks that it allows."""
 import hashlib
+import http.client
 import json
 import os
 import subprocess
 import time
 import urllib.error
+import urllib.parse
 import urllib.request
 
 SIZE = int(os.environ.get("ASSETS", 200_000))
 BATCH = 5_000
 MAX_HOLDS = 100_000
+MAX_BREAKS = 100_000
 MIB = 1 << 20
 token = ""
 
@@ -123,6 +126,9 @@ def check_holds():
     pack = timed_get("a pack", f"{last}/pack?allowance=0", limit=2)
     assert pack["reported"]["holds"] == sorted(valves) and pack["goes_dry"] == sorted(mains[:-1])
 
+    corrected = json.load(call("POST", f"{last}/correct", {"asset": mains[1], "note": "n" * 2_000}))
+    assert corrected == {**pack["reported"], "asset": mains[1], "note": "n" * 2_000}
+
     # A repeat adds no hold, so it works when the quota is full. One too many saves none.
     call("POST", f"{last}/shut", {"valves": valves[:500]})
     assert json.load(call("POST", f"{last}/release", {"valves": valves[:1]}))["open"] == valves[:1]
@@ -130,6 +136,37 @@ def check_holds():
     call("POST", f"{first}/shut", {"valves": valves[1:2]})
     released = json.load(call("POST", f"{last}/release", {"valves": valves[:500]}))
     assert released == {"open": sorted(valves[:1] + valves[2:500]), "leave_shut": valves[1:2]}
+
+
+def all_breaks(cursor=""):
+    page = json.load(call("GET", f"/breaks?from={cursor}"))
+    return page["breaks"] + (all_breaks(page["next"]) if "next" in page else [])
+
+
+def report_many(asset, count):
+    """Many connections send at once, so that their reports share the waits for the disk."""
+    address = urllib.parse.urlsplit(os.environ["URL"]).netloc
+    crews = [http.client.HTTPConnection(address, timeout=120) for _ in range(100)]
+    headers = {"authorization": f"Bearer {token}", "content-type": "application/json"}
+    body = json.dumps({"asset": asset}).encode()
+    for done in range(0, count, len(crews)):
+        for crew in crews[:count - done]:
+            crew.request("POST", "/breaks", body, headers)
+        for crew in crews[:count - done]:
+            reply = crew.getresponse()
+            assert reply.read() and reply.status == 201, reply.status
+
+
+def check_full_quota_of_breaks():
+    """A correction isn't another break, so it works when a report doesn't."""
+    earlier = all_breaks()
+    report_many("SPUR", MAX_BREAKS - len(earlier))
+    assert refusal("POST", "/breaks", {"asset": "SPUR"}) == (409, "conflict")
+
+    correction = {"asset": "SPUR", "note": "The quota is full"}
+    corrected = json.load(call("POST", f"/breaks/{earlier[0]['id']}/correct", correction))
+    assert corrected == {**earlier[0], **correction}
+    assert json.load(call("GET", "/breaks?limit=1"))["breaks"] == [corrected]
 
 
 def upload_largest_file():
@@ -162,6 +199,7 @@ try:
     assert pack_for("SPUR", 1024 * MIB)["files"][0]["id"] == file_id
     check_resumed_download(file_id)
     assert len(timed_get("an outage", "/outage")["shut"]) == MAX_HOLDS - 499
+    check_full_quota_of_breaks()
 
     server.terminate()
     assert server.wait(30) == 0
