@@ -55,8 +55,8 @@
 - A correction with a malformed value, a null or an unknown field gets 400, as a report does. Otherwise
   an unknown break gets 404, and then an unknown asset 409 `unknown_asset`. It isn't another break, so
   it works while the quota of breaks is full.
-- A correction that's repeated under its `idempotency-key` gets its first reply, and doesn't undo a
-  later correction.
+- A correction that's repeated under its `idempotency-key` doesn't undo a later correction. It gets
+  its first reply, or 409 `already_done` if the break's holds took that over 1 MiB.
 - A break holds a valve from when its crew says that they're shutting it until they release it. Any
   member may do either, for any break and any valve, and several breaks may hold one valve. Shutting a
   valve that the break holds already, or releasing one that it doesn't hold, is no error.
