@@ -4,7 +4,7 @@ import server/scenarios { anonymous, kill, set_disk_fault, start, TestClient, wa
 import ./samples
 import ./scenes {
   correct_break, hire, ids_at, listed, log_in, move_break, refusal, release, report_break,
-  save_assets, shut, with_server,
+  save_assets, shut, with_ring, with_server,
 }
 
 with scenarios
@@ -230,28 +230,27 @@ test "a correction that's repeated under its key doesn't undo a later one" {
 }
 
 test "when two crews correct different fields as a third shuts a valve, all three are kept" {
-  with_noted_break((carl, x) => {
+  with_ring((admin, x) => {
     statuses = simulate(only: [], () => tasks.map_index(3, i => match i {
-      0 => move_break(carl, x, "M2").status()
-      1 => correct_break(carl, x, `{"note":"new"}`).status()
-      else => shut(carl, x, ["V1"]).status()
+      0 => move_break(admin, x, "M2").status()
+      1 => correct_break(admin, x, `{"note":"new"}`).status()
+      else => shut(admin, x, ["V1"]).status()
     }))
 
-    got = correct_break(carl, x, `{}`)
+    got = correct_break(admin, x, `{}`)
     expect statuses == [200, 200, 204] and told(got) == "M2 | new" and ids_at(got, "holds") == "V1"
   })
 }
 
 test "a correction doesn't bring back a break that's being closed, or use an asset that's going" {
-  with_noted_break((carl, x) => {
-    admin = log_in("admin")
+  with_ring((admin, x) => {
     is_closing = each(true, false)
     path = if is_closing { "/breaks/{x}" } else { "/assets/M2" }
     statuses = simulate(only: [], () => tasks.map_index(2, i => {
-      if i == 0 { move_break(carl, x, "M2").status() } else { admin.delete(path).status() }
+      if i == 0 { move_break(admin, x, "M2").status() } else { admin.delete(path).status() }
     }))
 
-    outcome = "{statuses[0]} {statuses[1]} | {listed(carl.get("/breaks"), "breaks", "asset")}"
+    outcome = "{statuses[0]} {statuses[1]} | {listed(admin.get("/breaks"), "breaks", "asset")}"
     expect if is_closing {
       outcome == "200 204 | " or outcome == "404 204 | "
     } else {
