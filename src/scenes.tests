@@ -89,6 +89,16 @@ pub fn with_ring(scene: fn(TestClient, Str)) {
   })
 }
 
+pub const card_text = "12 turns clockwise"
+
+// The same, with a card that V1 and V2 share. The scene is also given that file's path.
+pub fn with_card(scene: fn(TestClient, Str, Str)) {
+  with_ring((admin, x) => {
+    id = send_file(admin, "v1.txt", "valve_card", ["V1", "V2"], card_text).text_at("id")
+    scene(admin, x, "/files/{id}")
+  })
+}
+
 // Joins a list of ids.
 pub fn ids_at(reply: Reply, list: Str) -> Text {
   json.decode<List<Text>>(reply.json_at(list)).join(" ")

@@ -1,0 +1,43 @@
+// These scenes start the server while its disk is full.
+import server/scenarios { kill, power_loss, set_disk_fault, start }
+import ./scenes { card_text, hire, ids_at, listed, report_break, shut, with_card, with_ring }
+
+with scenarios
+
+test "after a power cut or a failed save on a full disk, a crew still gets its pack" {
+  with_card((_, x, card) => {
+    carl = hire("carl", "crew")
+    expect shut(carl, x, ["V6"]).status() == 204
+    set_disk_fault(:full)
+    if each(true, false) {
+      power_loss()
+    } else {
+      expect shut(carl, x, ["V1"]).status() == 507
+      kill()
+    }
+
+    start([])
+    expect listed(carl.get("/breaks/{x}/pack?allowance=100"), "valves") == "V1 V2 V6"
+    expect carl.get("{card}/contents").body == card_text
+    outage = carl.get("/outage")
+    expect ids_at(outage, "shut") == "V6" and ids_at(outage, "dry") == "M5"
+    expect shut(carl, x, ["V1"]).status() == 507
+
+    set_disk_fault(:ok)
+    start([])
+    expect shut(carl, x, ["V1"]).status() == 204
+  })
+}
+
+test "a broken valve that's marked already doesn't keep the server from starting" {
+  with_ring((_, _) => {
+    carl = hire("carl", "crew")
+    y = report_break(carl, "V3").text_at("id")
+    since = carl.get("/assets/V3").text_at("stuck_since")
+    set_disk_fault(:full)
+    power_loss()
+    start([])
+    expect carl.get("/assets/V3").text_at("stuck_since") == since
+    expect listed(carl.get("/breaks/{y}/pack?allowance=0"), "valves") == "V2 V4"
+  })
+}
