@@ -1,6 +1,9 @@
 // These scenes start the server while its disk is full.
 import server/scenarios { kill, power_loss, set_disk_fault, start }
-import ./scenes { card_text, hire, ids_at, listed, report_break, shut, with_card, with_ring }
+import ./scenes {
+  card_text, hire, ids_at, listed, log_in, path_of, report_break, restart_with_admin, shut,
+  with_card, with_ring,
+}
 
 with scenarios
 
@@ -39,5 +42,20 @@ test "a broken valve that's marked already doesn't keep the server from starting
     start([])
     expect carl.get("/assets/V3").text_at("stuck_since") == since
     expect listed(carl.get("/breaks/{y}/pack?allowance=0"), "valves") == "V2 V4"
+  })
+}
+
+test "whoever the settings name as admin, the server starts on a full disk" {
+  with_card((_, _, card) => {
+    carl = hire("carl", "crew")
+    restart_with_admin("bea")
+    bea = log_in("bea")
+    expect bea.delete(path_of("admin", bea)).status() == 204
+    members = bea.get("/members").body
+
+    set_disk_fault(:full)
+    power_loss()
+    restart_with_admin(each("bea", "admin", "carl", "newcomer"))
+    expect carl.get("{card}/contents").body == card_text and bea.get("/members").body == members
   })
 }

@@ -2,7 +2,7 @@
 // routes save what they're sent, and that the pack's route sends the manifest for that.
 import json
 import server/attachments { fake_file }
-import server/scenarios { kill, Reply, start, TestClient }
+import server/scenarios { kill, power_loss, Reply, send_sigterm, set_disk_fault, start, TestClient }
 import ./archive { FileKind }
 import ./manifest { Manifest }
 import ./network { Asset, AssetKind }
@@ -41,6 +41,9 @@ table Remark | note: Note {
 type Holder = oldest | newest
 type Names = List<Name> where it.size <= 2
 
+// How the server stops while its disk is full.
+type Stop = sigterm | kill | power_loss
+
 type Action =
   | save(Name, AssetKind, Place, Place)
   | remove(Name)
@@ -56,6 +59,7 @@ type Action =
   | shut(Holder, Names)
   | release(Holder, Names)
   | crash
+  | restart_on_full_disk(Stop, after_failed_save: Bool)
 
 type Actions = List<Action> where it.size <= 24
 
@@ -193,6 +197,22 @@ fn Model.take_action(edit self, client: TestClient, action: Action) {
     }
     :crash => {
       kill()
+      start([])
+    }
+    :restart_on_full_disk(stop, after_failed_save) => {
+      set_disk_fault(:full, optional: true)
+      if after_failed_save { expect save_assets(client, ["new main a b"]).status() == 507 }
+      match stop {
+        :sigterm => send_sigterm()
+        :kill => kill()
+        :power_loss => power_loss()
+      }
+
+      start([])
+      expect save_assets(client, ["new main a b"]).status() == 507
+      @check_packs(client, allowance: 70)  // That's room for every file, so each is downloaded.
+
+      set_disk_fault(:ok)
       start([])
     }
   }
