@@ -26,6 +26,8 @@
 12. A pack's `goes_dry` and the outage's `dry` name every main that loses water, and no other.
 13. A corrected break keeps its id, the time of its report and every valve that it holds.
 14. A correction that's refused changes nothing.
+15. A full disk never keeps a crew who are logged in from a pack or its files, unless the server has
+    something that it must save at its start.
 
 ## Other rules
 - A water network's plans are sensitive, so nobody can sign up. An admin adds crews and records staff.
@@ -114,6 +116,10 @@
 - The quotas are 4 TiB of files, 2,000,000 files, 100,000 open breaks and 100,000 holds. A note is up to
   2,000 bytes. All crews share the quotas of breaks and holds, so when one is full, everyone gets 409
   for another until some are closed or released.
+- On a full disk the server starts, and answers the reads of members who are logged in. Changes get
+  507, and so may a login. A new admin who can't be saved is left out until a start that has room. It
+  refuses to start only if it has to save first: a new store, the tables that an older build didn't
+  have, or the mark for a broken valve in older data.
 - A pack gets 507 if it takes over 1 GiB to build, as one with 6,000,000 links does, counting its
   fallbacks'. Every pack reads the whole network, as the outage does, and 3,000,000 assets with the
   longest names fit in that, but 4,500,000 don't.

@@ -63,7 +63,11 @@ fn main() {
       (draft, admin) => draft.state.seniority.add_newest(admin.id),
     )
 
-    database.change(rules.no_caller(), (state, _) => state.mark_broken_valves())
+    // On a full disk the store may refuse every change, even one that has nothing to save.
+    if database.state().has_unmarked_broken_valve() {
+      database.change(rules.no_caller(), (state, _) => state.mark_broken_valves())
+    }
+
     cores.each(config.core_count(port), _ => {
       http.serve(
         host,

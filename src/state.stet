@@ -245,7 +245,17 @@ pub fn State.correct_break(
 }
 
 // The rules only look at changes, and a store may be older than the one that keeps these valves
-// marked. Each is marked from its first open break, since breaks are in the order of their reports.
+// marked.
+pub fn State.has_unmarked_broken_valve(self) -> Bool {
+  claim result == not @broken_valves_are_stuck()
+
+  @breaks.all().keys().any(id => {
+    asset = @breaks.get(id)?.asset else panic("a listed break exists")
+    @network.assets.get(asset)?.kind == :valve and not @network.stuck_since.has(asset)
+  })
+}
+
+// Each is marked from its first open break, since breaks are in the order of their reports.
 pub fn State.mark_broken_valves(edit self) {
   claim @broken_valves_are_stuck()
   claim keeps_marks(old @network, @network)
