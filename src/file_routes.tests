@@ -1,6 +1,11 @@
 import tasks
-import server/scenarios { anonymous, power_loss, start, stored_rows }
-import ./scenes { hire, log_in, save_assets, send_file, with_server }
+import server/scenarios {
+  anonymous, becomes_true, count_files_containing, power_loss, start, stored_rows,
+}
+import ./scenes {
+  card_text, Damage, damage_file, hire, ids_at, log_in, save_assets, send_file, with_card,
+  with_server,
+}
 
 with scenarios
 
@@ -32,6 +37,22 @@ test "the same bytes are one file, with the links of every upload" {
     expect second.status() == 200 and second.text_at("id") == first.text_at("id")
     expect second.text_at("name") == "new.pdf" and second.json_at("assets") == `["M1","V1"]`
     expect admin.get("/files/{first.text_at("id")}/contents").body == "abc"
+  })
+}
+
+test "uploading a good copy mends a damaged file, which keeps its links and takes space once" {
+  with_card((admin, _, card) => {
+    damage_file(admin.get(card).text_at("id"), each(Damage.all))
+    expect admin.get("{card}/contents").status() == 503
+
+    mended = send_file(admin, "v1.txt", "valve_card", ["V1"], card_text)
+    expect mended.status() == 200 and ids_at(mended, "assets") == "V1 V2"
+    expect admin.get("{card}/contents").body == card_text
+
+    start([])
+    expect admin.get("{card}/contents").body == card_text
+    expect admin.get("/files").int_at("files.size") == 1
+    expect becomes_true(1m, () => count_files_containing(card_text[1..10]) == 1)
   })
 }
 

@@ -1,6 +1,6 @@
 // Helpers for the scenes, which run the real server on a simulated network, disk and clock.
 import json
-import server/scenarios { Reply, TestClient, anonymous, as_user, start }
+import server/scenarios { Reply, TestClient, anonymous, as_user, read_file_bytes, remove_file, start, stored_rows, write_file }
 import ./main
 import ./samples
 
@@ -97,6 +97,26 @@ pub fn with_card(scene: fn(TestClient, Str, Str)) {
     id = send_file(admin, "v1.txt", "valve_card", ["V1", "V2"], card_text).text_at("id")
     scene(admin, x, "/files/{id}")
   })
+}
+
+pub type Damage = cut_short | deleted | first_byte_changed
+
+// Returns where the server keeps the bytes of the file with this id, if it has that file.
+pub fn stored_copy_of(id: Str) -> Text? {
+  row = try stored_rows("archive.documents").first_where(row => row.key == id)
+  "data/blobs/{json.parse(row.value).at("contents").at("blob").at("blob$").text()}"
+}
+
+pub fn damage_file(id: Str, damage: Damage) {
+  path = stored_copy_of(id) else return
+  var bytes = read_file_bytes(path) else return
+  match damage {
+    :cut_short => bytes.truncate(10)
+    :deleted => return remove_file(path)
+    :first_byte_changed => bytes[0] +%= 1
+  }
+
+  write_file(path, bytes)
 }
 
 // Joins a list of ids.
