@@ -1,6 +1,6 @@
 import tasks
 import server/scenarios {
-  anonymous, becomes_true, count_files_containing, power_loss, start, stored_rows,
+  anonymous, becomes_true, count_files_containing, power_loss, start, stored_rows, wait,
 }
 import ./scenes {
   card_text, Damage, damage_file, hire, ids_at, log_in, save_assets, send_file, with_card,
@@ -53,6 +53,34 @@ test "uploading a good copy mends a damaged file, which keeps its links and take
     expect admin.get("{card}/contents").body == card_text
     expect admin.get("/files").int_at("files.size") == 1
     expect becomes_true(1m, () => count_files_containing(card_text[1..10]) == 1)
+  })
+}
+
+test "a download that starts as its file is uploaded again gets the bytes" {
+  with_card((admin, _, card) => {
+    replies = simulate(only: [], () => tasks.map_index(3, i => {
+      if i == 0 { return admin.get("{card}/contents") }
+      send_file(admin, "v1.txt", "valve_card", [], card_text)
+    }))
+
+    expect replies.all(reply => reply.status() == 200) and replies[0].body == card_text
+  })
+}
+
+test "whatever fails as a file is uploaded again, it's whole if it was before or was accepted" {
+  with_card((admin, _, card) => {
+    is_damaged = each(false, true)
+    if is_damaged { damage_file(admin.get(card).text_at("id"), :deleted) }
+    reply = simulate(() => {
+      sent = send_file(admin, "v1.txt", "valve_card", [], card_text)
+      wait(2s)  // The server frees the old copy in this time.
+      sent
+    })
+
+    expect ids_at(admin.get(card), "assets") == "V1 V2"
+    if reply.end is :status(200) or not is_damaged {
+      expect admin.get("{card}/contents").body == card_text
+    }
   })
 }
 

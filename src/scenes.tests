@@ -101,14 +101,14 @@ pub fn with_card(scene: fn(TestClient, Str, Str)) {
 
 pub type Damage = cut_short | deleted | first_byte_changed
 
-// Returns where the server keeps the bytes of the file with this id, if it has that file.
-pub fn stored_copy_of(id: Str) -> Text? {
-  row = try stored_rows("archive.documents").first_where(row => row.key == id)
+// Returns where the server keeps the bytes of the file with this id.
+pub fn stored_copy_of(id: Str) -> Text {
+  row = stored_rows("archive.documents").first_where(row => row.key == id) else panic("no such file")
   "data/blobs/{json.parse(row.value).at("contents").at("blob").at("blob$").text()}"
 }
 
 pub fn damage_file(id: Str, damage: Damage) {
-  path = stored_copy_of(id) else return
+  path = stored_copy_of(id)
   var bytes = read_file_bytes(path) else return
   match damage {
     :cut_short => bytes.truncate(10)

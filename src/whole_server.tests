@@ -9,8 +9,8 @@ import ./network { Asset, AssetKind }
 import ./outage { Outage }
 import ./samples { label, Place }
 import ./scenes {
-  correct_break, ids_at, listed, log_in, release, report_break, save_assets, send_file, shut,
-  with_server,
+  correct_break, Damage, damage_file, ids_at, listed, log_in, release, report_break, save_assets,
+  send_file, shut, with_server,
 }
 import ./state { Break, Note, State }
 import ./views
@@ -53,6 +53,7 @@ type Action =
   | link(Name, Sheet)
   | unlink(Name, Sheet)
   | remove_file(Sheet)
+  | damage(Sheet, Damage)
   | report(Name)
   | correct(Holder, Name?, Remark?)
   | close_oldest
@@ -69,6 +70,7 @@ data Model {
   assets: Map<Name, (AssetKind, List<Place>)> = Map(),
   stuck: Set<Name> = Set(),
   files: Map<Sheet, FileKind> = Map(),
+  damaged: Set<Sheet> = Set(),
   links: Set<(Name, Sheet)> = Set(),
   breaks: List<OpenBreak> = [],
   holds: Set<(Text, Name)> = Set(),
@@ -129,6 +131,7 @@ fn Model.take_action(edit self, client: TestClient, action: Action) {
       reply = send_file(client, sheet.name, kind.name, [name.name], sheet.contents())
       if was_accepted(reply, @assets.has(name)) {
         @files[sheet] = kind
+        _ = @damaged.swap_remove(sheet)
         @links.add((name, sheet))
       }
     }
@@ -146,6 +149,10 @@ fn Model.take_action(edit self, client: TestClient, action: Action) {
     ) {
       _ = @files.swap_remove(sheet)
       @links.retain(link => link.1 != sheet)
+    }
+    :damage(sheet, damage) => if @files.has(sheet) {
+      damage_file(sheet.id(), damage)
+      @damaged.add(sheet)
     }
     :report(name) => {
       reply = report_break(client, name.name)
@@ -210,7 +217,8 @@ fn Model.take_action(edit self, client: TestClient, action: Action) {
 
       start([])
       expect save_assets(client, ["new main a b"]).status() == 507
-      @check_packs(client, allowance: 70)  // That's room for every file, so each is downloaded.
+      @check_packs(client, allowance: 70)
+      @check_downloads(client)
 
       set_disk_fault(:ok)
       start([])
@@ -260,9 +268,17 @@ fn Model.check_packs(self, client: TestClient, allowance: Size) {
     }
 
     for entry in got.files {
-      contents = client.get("/files/{entry.id}/contents").body
-      expect contents.size == entry.bytes and fake_file(contents).sha256 == entry.id
+      expect @files.any((sheet, _) => sheet.id() == entry.id and sheet.bytes == entry.bytes)
     }
+  }
+}
+
+// Every file downloads with the bytes that were sent, unless it's been damaged since its last
+// upload.
+fn Model.check_downloads(self, client: TestClient) {
+  for sheet, _ in @files {
+    got = client.get("/files/{sheet.id()}/contents")
+    expect if @damaged.has(sheet) { got.status() == 503 } else { got.body == sheet.contents() }
   }
 }
 
@@ -302,6 +318,27 @@ test "the server's packs follow a plain model of its records" (
     for action in actions {
       model.take_action(admin, action)
       model.check_packs(admin, allowance)
+      model.check_downloads(admin)
+    }
+  })
+}
+
+// A stored file may be damaged before it's uploaded again. Runs of any actions seldom do both.
+data Upload { sheet: Sheet, damage: Damage?, kind: FileKind, name: Name }
+
+type Uploads = List<Upload> where it.size <= 12
+
+test "files that are uploaded again follow the plain model" (uploads: Uploads) with scenarios {
+  set_time_limit(120s)
+  with_server(() => {
+    admin = log_in("admin")
+    var model = Model {}
+    for action in street { model.take_action(admin, action) }
+    for Upload { sheet, damage, kind, name } in uploads {
+      if damage is some(how) { model.take_action(admin, :damage(sheet, how)) }
+      model.take_action(admin, :upload(sheet, kind, name))
+      model.check_packs(admin, allowance: 70)
+      model.check_downloads(admin)
     }
   })
 }

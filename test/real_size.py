@@ -1,6 +1,7 @@
 #!/usr/bin/env python3
 """Runs the built server at a city's size: its largest batch, its largest file, its worst packs
 and all the holds and breaks that it allows."""
+import concurrent.futures
 import hashlib
 import http.client
 import json
@@ -175,14 +176,59 @@ def upload_largest_file():
     return json.load(call("POST", path, chunks, {"content-length": str(1024 * MIB)}))["id"]
 
 
+def hash_of(head, rest):
+    digest = hashlib.sha256(head)
+    while chunk := rest.read(MIB):
+        digest.update(chunk)
+    return digest.hexdigest()
+
+
 def check_resumed_download(file_id):
     path = f"/files/{file_id}/contents"
     with call("GET", path) as first:
-        digest, etag = hashlib.sha256(first.read(MIB)), first.headers["etag"]
+        head, etag = first.read(MIB), first.headers["etag"]
     with call("GET", path, headers={"range": f"bytes={MIB}-", "if-range": etag}) as rest:
-        while chunk := rest.read(MIB):
-            digest.update(chunk)
-    assert digest.hexdigest() == file_id
+        assert hash_of(head, rest) == file_id
+
+
+def stored_copies():
+    folder = os.path.join(os.environ.get("DATA", "data"), "blobs")
+    return [copy.path for copy in os.scandir(folder) if copy.stat().st_size >= 1024 * MIB]
+
+
+def check_uploading_again(file_id):
+    """One download is under way as the file is uploaded again, and another is resumed after it."""
+    path = f"/files/{file_id}/contents"
+    with call("GET", path) as first:
+        head, etag = first.read(MIB), first.headers["etag"]
+        assert upload_largest_file() == file_id
+        deadline = time.monotonic() + 60
+        while len(stored_copies()) > 1:
+            assert time.monotonic() < deadline, "the file takes space twice"
+            time.sleep(0.1)
+        assert hash_of(head, first) == file_id
+    with call("GET", path, headers={"range": f"bytes={MIB}-", "if-range": etag}) as resumed:
+        assert hash_of(head if resumed.status == 206 else b"", resumed) == file_id
+
+
+def check_downloads_during_uploads():
+    """Some of these downloads begin just as their file's stored copy is replaced."""
+    card, upload = b"12 turns clockwise", "/files?name=card.txt&kind=valve_card"
+    download = f"/files/{json.load(call('POST', upload, card))['id']}/contents"
+    address = urllib.parse.urlsplit(os.environ["URL"]).netloc
+    end = time.monotonic() + 5
+
+    def repeat(method, path, body):
+        client = http.client.HTTPConnection(address, timeout=120)
+        while time.monotonic() < end:
+            client.request(method, path, body, {"authorization": f"Bearer {token}"})
+            reply = client.getresponse()
+            received = reply.read()
+            assert reply.status == 200 and (method == "POST" or received == card), received
+
+    requests = [("POST", upload, card)] * 4 + [("GET", download, None)] * 12
+    with concurrent.futures.ThreadPoolExecutor(len(requests)) as pool:
+        list(pool.map(lambda request: repeat(*request), requests))
 
 
 server = start()
@@ -198,6 +244,8 @@ try:
     server = start()
     assert pack_for("SPUR", 1024 * MIB)["files"][0]["id"] == file_id
     check_resumed_download(file_id)
+    check_uploading_again(file_id)
+    check_downloads_during_uploads()
     assert len(timed_get("an outage", "/outage")["shut"]) == MAX_HOLDS - 499
     check_full_quota_of_breaks()
 
