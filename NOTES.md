@@ -28,6 +28,7 @@
 14. A correction that's refused changes nothing.
 15. A full disk never keeps a crew who are logged in from a pack or its files, unless the server has
     something that it must save at its start.
+16. A file whose upload has just been accepted downloads with the bytes that were sent.
 
 ## Other rules
 - A water network's plans are sensitive, so nobody can sign up. An admin adds crews and records staff.
@@ -107,6 +108,10 @@
   before the tablet downloads it, the download gets 404, and the tablet should ask for the pack again.
 - Uploading the same bytes again gets 200 and not 201. It keeps one copy, under the new name and kind,
   and adds the new links to the old. To revise a drawing, upload the new one and remove the old.
+- The copy that's kept is the new one, so uploading a file again mends one that's damaged or missing on
+  the disk. A repeat under an `idempotency-key` only gets its first reply, so mending takes a new key.
+- A download that's under way isn't affected when its file is uploaded again. One that's resumed after
+  that gets 200 and the whole file, and not 206, since each copy has its own `etag`.
 - An upload with a query field other than `name`, `kind` and `asset` gets 400 `unknown_name`, with the
   first such field in `field`, whatever else is wrong with its query. It needn't have an `asset`.
   Other routes ignore a query's unknown fields.

@@ -69,11 +69,11 @@ pub fn Archive.assets_of(self, file: FileId) -> List<AssetId> {
   @links.all_with_key(it => it.file, file).keys().map(key => key.0)
 }
 
-// If the archive has these bytes already, it keeps that copy and its links, under the new name and
-// kind.
+// If the archive has these bytes already, the file keeps its links, under the new name and kind.
+// The upload takes the place of the stored copy, which may be damaged, and the store frees that.
 pub fn Archive.save(edit self, name: FileName, kind: FileKind, upload: attachments.File) -> FileId {
   id = id_of(upload)
-  @documents.put(id, Document { name, kind, contents: @documents.get(id)?.contents else upload })
+  @documents.put(id, Document { name, kind, contents: upload })
   id
 }
 

@@ -113,15 +113,24 @@ fn show(_: SignedIn<Text>, request: Request, id: FileId) -> FileView {
 }
 
 fn download(_: SignedIn<Text>, edit out: http.Stream, request: Request, id: FileId) {
-  document = database.read(request, state => error.found(state.archive.documents.get(id)))
-  attachments.send(
-    request,
-    database.upload_folder(),
-    document.contents,
-    "application/octet-stream",
-    document.name,
-    edit out,
-  )
+  loop {
+    document = database.read(request, state => error.found(state.archive.documents.get(id)))
+    attachments.send(
+      request,
+      database.upload_folder(),
+      document.contents,
+      "application/octet-stream",
+      document.name,
+      edit out,
+    ) catch failure {
+      // Another request may have replaced or removed this copy before it could be opened.
+      is_stale = database.state().archive.documents.get(id)?.contents != document.contents
+      if is_stale and out.status() == 0 { continue }
+      fail failure
+    }
+
+    return
+  }
 }
 
 fn remove(staff: RecordsStaff, request: Request, id: FileId) -> Response {

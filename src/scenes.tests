@@ -1,6 +1,9 @@
 // Helpers for the scenes, which run the real server on a simulated network, disk and clock.
 import json
-import server/scenarios { Reply, TestClient, anonymous, as_user, read_file_bytes, remove_file, start, stored_rows, write_file }
+import server/scenarios {
+  Reply, TestClient, anonymous, as_user, read_file_bytes, remove_file, start, stored_rows,
+  write_file,
+}
 import ./main
 import ./samples
 
@@ -103,7 +106,8 @@ pub type Damage = cut_short | deleted | first_byte_changed
 
 // Returns where the server keeps the bytes of the file with this id.
 pub fn stored_copy_of(id: Str) -> Text {
-  row = stored_rows("archive.documents").first_where(row => row.key == id) else panic("no such file")
+  row = stored_rows("archive.documents").first_where(row => row.key == id)
+    else panic("no such file")
   "data/blobs/{json.parse(row.value).at("contents").at("blob").at("blob$").text()}"
 }
 
