@@ -139,6 +139,33 @@ test "a release that's repeated under its key ends no new hold, and opens no hel
   })
 }
 
+// The same, and then those that the break didn't hold.
+fn warned(reply: Reply) -> Text { "{told(reply)} | {ids_at(reply, "not_held")}" }
+
+test "a release names the valves that its break didn't hold, whether or not another does" {
+  with_ring((admin, x) => {
+    _ = shut(admin, x, ["V1", "V2", "V6"])
+    expect warned(release(admin, x, ["V1", "V4", "V6"])) == "V1 V4 V6 |  | V4"
+    expect ids_at(admin.get("/breaks"), "breaks.0.holds") == "V2"
+
+    _ = shut(admin, report_break(admin, "M2").text_at("id"), ["V2", "V3"])
+    expect warned(release(admin, x, ["V3", "V2", "V3"])) == " | V2 V3 | V3"
+  })
+}
+
+test "a repeat under its key gets its first warning, and one with no key looks like a slip" {
+  with_ring((admin, x) => {
+    _ = shut(admin, x, ["V1"])
+    keyed = admin.with_header("idempotency-key", "k")
+    expect warned(release(keyed, x, ["V1", "V4"])) == "V1 V4 |  | V4"
+
+    _ = shut(admin, report_break(admin, "M2").text_at("id"), ["V1"])
+    start([])
+    expect warned(release(keyed, x, ["V1", "V4"])) == "V4 | V1 | V4"
+    expect warned(release(admin, x, ["V1", "V4"])) == "V4 | V1 | V1 V4"
+  })
+}
+
 test "when three crews release a valve at once, just one is told to open it" {
   with_ring((admin, x) => {
     holders = [x, report_break(admin, "M2").text_at("id"), report_break(admin, "M3").text_at("id")]
