@@ -175,6 +175,14 @@ test "when three crews release a valve at once, just one is told to open it" {
   })
 }
 
+test "when a break's valve is released twice at once, just one release is warned" {
+  with_ring((admin, x) => {
+    _ = shut(admin, x, ["V2"])
+    replies = simulate(only: [], () => tasks.map_index(2, _ => release(admin, x, ["V2"])))
+    expect replies.map(reply => warned(reply)).sorted() == ["V2 |  | ", "V2 |  | V2"]
+  })
+}
+
 test "a valve that's shut as another break releases it stays held" {
   with_ring((admin, x) => {
     y = report_break(admin, "M2").text_at("id")

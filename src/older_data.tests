@@ -11,7 +11,7 @@ import ./main
 import ./network { Network }
 import ./roles { Role }
 import ./samples { network_of, street }
-import ./scenes { listed, log_in, path_of, restart_with_admin, try_login }
+import ./scenes { listed, log_in, path_of, release, restart_with_admin, shut, try_login }
 import ./state { Break, BreakIndexes }
 
 with scenarios
@@ -47,6 +47,15 @@ fn save_street(_: http.Anyone<http.NoLimit>, request: http.Request) -> http.Resp
   })
 }
 
+fn old_log_in(_: http.Anyone<http.NoLimit>, request: http.Request) -> http.Response {
+  members.log_in_by_name(request, old_database)
+}
+
+// Stores the reply to a release of V2 under the request's key, as it was before it had `not_held`.
+fn old_release(caller: http.SignedIn<Text>, request: http.Request) -> http.Response {
+  old_database.write(request, caller, (_, _) => http.json(200, `{"open":["V2"],"leave_shut":[]}`))
+}
+
 fn old_main() {
   with saved_state.Store = old_database.open() {
     members.add_admin_from_env("ADMIN_NAME", "ADMIN_PASSWORD", old_database, role: Role.admin.level)
@@ -56,7 +65,11 @@ fn old_main() {
       http.Config {},
       request => members.identify_caller(request, old_database.members()),
       http.coded_errors,
-      router => router.write("POST /street", save_street),
+      router => {
+        router.write("POST /login", old_log_in)
+        router.write("POST /street", save_street)
+        router.write("POST /breaks/first/release", old_release)
+      },
       store: old_database.upkeep(),
     )
   }
@@ -105,5 +118,18 @@ test "a broken valve that older data left unmarked doesn't end the trace" {
     got = log_in("admin").get("/breaks/first/pack?allowance=0")
     expect listed(got, "section") == "M1 V1 TANK" and listed(got, "valves") == "V2"
     expect got.json_at("is_isolated") == "false"
+  })
+}
+
+test "a release whose first reply had no warning gets an empty one when it's repeated" {
+  with_old_server(() => {
+    expect anonymous().post("/street", "").status() == 204
+    admin = log_in("admin")
+    keyed = admin.with_header("idempotency-key", "k")
+    expect release(keyed, "first", ["V2"]).status() == 200
+
+    upgrade()
+    expect shut(admin, "second", ["V2"]).status() == 204
+    expect release(keyed, "first", ["V2"]).body == `{"open":[],"leave_shut":["V2"],"not_held":[]}`
   })
 }

@@ -59,12 +59,15 @@ type Action =
   | close_oldest
   | shut(Holder, Names)
   | release(Holder, Names)
+  | repeat_last_release
   | crash
   | restart_on_full_disk(Stop, after_failed_save: Bool)
 
 type Actions = List<Action> where it.size <= 24
 
 data OpenBreak { id: Text, on: Name, note: Note, reported_at: Moment }
+
+data Release { key: Text, holder: Text, names: Names, not_held: Text }
 
 data Model {
   assets: Map<Name, (AssetKind, List<Place>)> = Map(),
@@ -74,6 +77,7 @@ data Model {
   links: Set<(Name, Sheet)> = Set(),
   breaks: List<OpenBreak> = [],
   holds: Set<(Text, Name)> = Set(),
+  releases: List<Release> = [],
 }
 
 // Checks that the server accepted a request just if it should have, and returns whether it did.
@@ -97,6 +101,19 @@ fn Model.id_of(self, holder: Holder) -> Text? {
 
 fn Model.holders_of(self, name: Name) -> List<Text> {
   @holds.filter(hold => hold.1 == name).map(hold => hold.0).sorted()
+}
+
+fn Release.send(self, client: TestClient) -> Reply {
+  release(client.with_header("idempotency-key", @key), @holder, @names.map(name => name.name))
+}
+
+// The warning is from when the release was first sent, and the other two lists are from now.
+fn Model.check_release(self, sent: Release, reply: Reply) {
+  expect ids_at(reply, "open")
+    == joined(name => sent.names.has(name) and @holders_of(name).is_empty())
+  expect ids_at(reply, "leave_shut")
+    == joined(name => sent.names.has(name) and not @holders_of(name).is_empty())
+  expect ids_at(reply, "not_held") == sent.not_held
 }
 
 // Takes the action on the server and on the model.
@@ -193,14 +210,17 @@ fn Model.take_action(edit self, client: TestClient, action: Action) {
       }
     }
     :release(holder, names) => if @id_of(holder) is some(id) {
-      reply = release(client, id, names.map(name => name.name))
+      not_held = joined(name => names.has(name) and not @holds.has((id, name)))
+      sent = Release { key: "{@releases.size}", holder: id, names, not_held }
+      reply = sent.send(client)
       if was_accepted(reply, names.all(name => @is_valve(name))) {
         @holds.retain(hold => hold.0 != id or not names.has(hold.1))
-        expect ids_at(reply, "open")
-          == joined(name => names.has(name) and @holders_of(name).is_empty())
-        expect ids_at(reply, "leave_shut")
-          == joined(name => names.has(name) and not @holders_of(name).is_empty())
+        @check_release(sent, reply)
+        @releases.push(sent)
       }
+    }
+    :repeat_last_release => if @releases.last() is some(sent) {
+      @check_release(sent, sent.send(client))
     }
     :crash => {
       kill()
@@ -340,5 +360,27 @@ test "files that are uploaded again follow the plain model" (uploads: Uploads) w
       model.check_packs(admin, allowance: 70)
       model.check_downloads(admin)
     }
+  })
+}
+
+// A crew shuts some valves and releases others, and the last release may be repeated in between.
+// Most releases in runs of any actions name something that isn't a valve.
+data Turn { holder: Holder, shuts: Names, repeats: Bool, releases: Names }
+
+type Turns = List<Turn> where it.size <= 12
+
+test "releases and their repeats follow the plain model" (turns: Turns) with scenarios {
+  set_time_limit(120s)
+  with_server(() => {
+    admin = log_in("admin")
+    var model = Model {}
+    for action in street + second_crew { model.take_action(admin, action) }
+    for Turn { holder, shuts, repeats, releases } in turns {
+      model.take_action(admin, :shut(holder, shuts.filter(name => model.is_valve(name))))
+      if repeats { model.take_action(admin, :repeat_last_release) }
+      model.take_action(admin, :release(holder, releases.filter(name => model.is_valve(name))))
+    }
+
+    model.check_packs(admin, allowance: 70)
   })
 }
