@@ -69,8 +69,11 @@
   then an unknown break gets 404. Otherwise the first bad id decides the 409, and `field` says which it
   is: `unknown_asset`, `not_a_valve`, or, only when shutting, `stuck_valve`. A body over 64 KiB gets
   413 before any of those, as on other routes.
+- A release's `not_held` has the valves sent that the break didn't hold just before it, whether or not
+  another break does. It's only a warning, so each of them is in `open` or `leave_shut` too.
 - A release that's repeated under its `idempotency-key` drops no more holds, but its `open` and
-  `leave_shut` are worked out again, since one of its valves may have been shut in the meantime.
+  `leave_shut` are worked out again, since one of its valves may have been shut in the meantime. It gets
+  the `not_held` of its first reply, or an empty one if that came from a build that sent none.
 - Closing a break that holds a valve, or removing a held valve, gets 409 `still_held`, unless that
   valve has an open break, which gets `open_break`. A valve keeps its holds if it's saved again or
   becomes stuck.

@@ -4,6 +4,7 @@ import error
 import json { Json }
 import server/http { Request, Response, SignedIn }
 import server/verbs { Verbs }
+import ./holds { Holds, Instructions }
 import ./network { AssetId, Network }
 import ./outage
 import ./state { database }
@@ -38,20 +39,34 @@ fn shut_valves(caller: SignedIn<Text>, request: Request, id: Str, sent: Valves) 
   })
 }
 
+// The default is for reading a reply that an older build stored under an idempotency key.
+data Released is Json {
+  open: List<AssetId>,
+  leave_shut: List<AssetId>,
+  not_held: List<AssetId> = [],
+}
+
+fn released(holds: Holds, valves: [AssetId], not_held: List<AssetId>) -> Response {
+  Instructions { open, leave_shut } = holds.instructions_for(valves)
+  http.json_of(200, Released { open, leave_shut, not_held })
+}
+
 pub fn release_valves(caller: SignedIn<Text>, request: Request, id: Str, sent: Valves) -> Response {
   response = database.write(request, caller, (state, _) => {
     if not state.breaks.has(id) { fail error.not_found() }
     for at, valve in sent.valves { check_valve(state.network, valve, at) }
 
-    state.holds.release(id, sent.valves)
-    http.json_of(200, state.holds.instructions_for(sent.valves))
+    not_held = state.holds.release(id, sent.valves)
+    released(state.holds, sent.valves, not_held)
   })
 
   if not response.is_repeat { return response }
 
   // The response that was stored under this idempotency key may say to open a valve that has been
-  // shut again since.
-  http.json_of(200, database.state().holds.instructions_for(sent.valves))
+  // shut again since, so only its warning is sent again.
+  stored = response.bytes() else panic("a stored response has a body")
+  first = json.decode<Released>(stored) catch _ { panic("the stored response is a release's") }
+  released(database.state().holds, sent.valves, first.not_held)
 }
 
 // `at` is the id's position in the request.

@@ -105,7 +105,7 @@ test "a crew is told to leave a valve shut until its last holder releases it" {
     power_loss()
     start([])
     expect told(release(carl, y, ["V2", "V3"])) == "V2 V3 | "
-    expect release(carl, y, []).body == `{"open":[],"leave_shut":[]}`
+    expect release(carl, y, []).body == `{"open":[],"leave_shut":[],"not_held":[]}`
   })
 }
 

@@ -1,6 +1,5 @@
 // Which breaks hold which valves shut. A break holds a valve from when its crew says that they're
 // shutting it until they release it, and several breaks may hold the same one.
-import json { Json }
 import server/store
 import ./network { AssetId, in_byte_order, is_in_byte_order }
 
@@ -80,7 +79,8 @@ pub fn Holds.add(edit self, holder: Text, valves: [AssetId]) {
   for valve in valves { @pairs.put((holder, valve), ()) }
 }
 
-pub fn Holds.release(edit self, holder: Text, valves: [AssetId]) {
+// Returns those of the valves that the break didn't hold.
+pub fn Holds.release(edit self, holder: Text, valves: [AssetId]) -> List<AssetId> {
   // Just these holds end, and every other break keeps its own.
   claim every by: Text {
     every valve: AssetId {
@@ -88,11 +88,20 @@ pub fn Holds.release(edit self, holder: Text, valves: [AssetId]) {
     }
   }
 
+  // A crew is warned of each valve that it sent and didn't hold, and of no other.
+  claim every valve: AssetId {
+    result.has(valve) == (valves.has(valve) and not (old self).has(holder, valve))
+  }
+
+  claim is_in_byte_order(result)
+
+  not_held = in_byte_order(valves.filter(valve => not @pairs.has((holder, valve))))
   for valve in valves { @pairs.remove((holder, valve)) }
+  not_held
 }
 
 // What a crew is to do with the valves that it has released.
-pub data Instructions is Json { open: List<AssetId>, leave_shut: List<AssetId> }
+pub data Instructions { open: List<AssetId>, leave_shut: List<AssetId> }
 
 pub fn Holds.instructions_for(self, valves: [AssetId]) -> Instructions {
   // A crew is never told to open a valve that a break still holds.

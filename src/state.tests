@@ -129,7 +129,7 @@ test "a hold joins an open break and a valve" {
   expect is_allowed(:crew, state => state.breaks.remove("0"))
   expect not is_allowed(:crew, state => state.breaks.remove("0"), holding)
   expect not is_allowed(:records, state => state.network.remove("V2"), holding)
-  expect is_allowed(:crew, state => state.holds.release("0", ["V2"]), holding)
+  expect is_allowed(:crew, state => { _ = state.holds.release("0", ["V2"]) }, holding)
 }
 
 test "an admin keeps their number" {

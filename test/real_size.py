@@ -136,7 +136,13 @@ def check_holds():
     assert refusal("POST", f"{first}/shut", {"valves": valves[:2]}) == (409, "conflict")
     call("POST", f"{first}/shut", {"valves": valves[1:2]})
     released = json.load(call("POST", f"{last}/release", {"valves": valves[:500]}))
-    assert released == {"open": sorted(valves[:1] + valves[2:500]), "leave_shut": valves[1:2]}
+    instructions = {"open": sorted(valves[:1] + valves[2:500]), "leave_shut": valves[1:2]}
+    assert released == {**instructions, "not_held": valves[:1]}
+
+    # This is the largest reply that a release can store for its repeat.
+    for _ in range(2):
+        again = call("POST", f"{last}/release", {"valves": valves[:500]}, {"idempotency-key": "k"})
+        assert json.load(again) == {**instructions, "not_held": sorted(valves[:500])}
 
 
 def all_breaks(cursor=""):
