@@ -3,7 +3,7 @@ import server/scenarios {
   anonymous, becomes_true, count_files_containing, power_loss, start, stored_rows, wait,
 }
 import ./scenes {
-  card_text, Damage, damage_file, hire, ids_at, log_in, save_assets, send_file, with_card,
+  card_text, Damage, damage_file, hire, ids_at, log_in, refusal, save_assets, send_file, with_card,
   with_server,
 }
 
@@ -81,6 +81,37 @@ test "whatever fails as a file is uploaded again, it's whole if it was before or
     if reply.end is :status(200) or not is_damaged {
       expect admin.get("{card}/contents").body == card_text
     }
+  })
+}
+
+test "an upload can't change a file's kind for an asset that it doesn't name" {
+  with_card((admin, x, card) => {
+    before = stored_rows()
+    for assets in ["M3", "V1 M3", "V1 V1", ""] {
+      refused = send_file(admin, "site.txt", "site_photo", assets.words().list(), card_text)
+      expect refusal(refused) == "409 other_kind" and refused.text_at("field") == "kind"
+    }
+
+    unknown = send_file(admin, "site.txt", "site_photo", ["M7"], card_text)
+    expect refusal(unknown) == "409 unknown_asset" and stored_rows() == before
+    expect described(admin.get(card)) == "v1.txt valve_card V1 V2"
+    expect ids_at(admin.get("/breaks/{x}/pack?allowance=0"), "valves_without_card") == "V6"
+    expect becomes_true(1m, () => count_files_containing(card_text) == 1)
+  })
+}
+
+// Gives the name, the kind and the assets of the file in a reply of 200.
+fn described(reply: scenarios.Reply) -> Text {
+  expect reply.status() == 200
+  "{reply.text_at("name")} {reply.text_at("kind")} {ids_at(reply, "assets")}"
+}
+
+test "an upload renames a file, and changes its kind if it names all of the file's assets" {
+  with_card((admin, _, _) => {
+    renamed = send_file(admin, "v6.txt", "valve_card", ["V6"], card_text)
+    expect described(renamed) == "v6.txt valve_card V1 V2 V6"
+    redone = send_file(admin, "v6.txt", "pipe_drawing", ["V1", "V2", "V6", "M1"], card_text)
+    expect described(redone) == "v6.txt pipe_drawing M1 V1 V2 V6"
   })
 }
 
