@@ -71,9 +71,27 @@ pub fn Archive.assets_of(self, file: FileId) -> List<AssetId> {
 
 // If the archive has these bytes already, the file keeps its links, under the new name and kind.
 // The upload takes the place of the stored copy, which may be damaged, and the store frees that.
-pub fn Archive.save(edit self, name: FileName, kind: FileKind, upload: attachments.File) -> FileId {
+pub fn Archive.save(
+  edit self,
+  name: FileName,
+  kind: FileKind,
+  upload: attachments.File,
+  assets: [AssetId],
+) -> FileId {
+  // An asset that isn't named keeps each of its files, as the kind that it was.
+  claim every asset: AssetId {
+    every file: FileId {
+      if not assets.has(asset)
+          and (old self).is_linked(asset, file)
+          and (old @documents).row(file) is some(was) {
+        @is_linked(asset, file) and @documents.row(file)?.kind == was.kind
+      }
+    }
+  }
+
   id = id_of(upload)
   @documents.put(id, Document { name, kind, contents: upload })
+  for asset in assets { @link(asset, id) }
   id
 }
 

@@ -87,8 +87,7 @@ fn upload(staff: RecordsStaff, edit out: http.Stream, request: Request, query: h
       // An empty card would make a pack look complete, and tell the crew nothing.
       error.check(contents.blob.size > 0, "the file is empty", code: "empty_file")
       is_new = not state.archive.documents.has(archive.id_of(contents))
-      id = state.archive.save(sent.name, sent.kind, contents)
-      for asset in sent.asset { state.archive.link(asset, id) }
+      id = state.archive.save(sent.name, sent.kind, contents, sent.asset)
       http.json_of(if is_new { 201 } else { 200 }, view_by_id(state, id))
     },
   )

@@ -64,8 +64,12 @@ pub fn network_from(pieces: [Piece]) -> Network {
 
 // A file's bytes are its name, padded to its size.
 pub fn add_file(edit archive: Archive, name: Str, kind: FileKind, bytes: Size, assets: [Str]) {
-  id = archive.save("{name}", kind, fake_file(name.pad_end(bytes)))
-  for asset in assets { archive.link(label(asset), id) }
+  _ = archive.save(
+    "{name}",
+    kind,
+    fake_file(name.pad_end(bytes)),
+    assets.map(asset => label(asset)),
+  )
 }
 
 // The paper at position n is the file "Fn". It's linked to each of `pieces`, which wrap around.

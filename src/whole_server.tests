@@ -9,8 +9,8 @@ import ./network { Asset, AssetKind }
 import ./outage { Outage }
 import ./samples { label, Place }
 import ./scenes {
-  correct_break, Damage, damage_file, ids_at, listed, log_in, release, report_break, save_assets,
-  send_file, shut, with_server,
+  correct_break, Damage, damage_file, ids_at, listed, log_in, refusal, release, report_break,
+  save_assets, send_file, shut, with_server,
 }
 import ./state { Break, Note, State }
 import ./views
@@ -49,7 +49,7 @@ type Action =
   | remove(Name)
   | mark_stuck(Name)
   | mark_repaired(Name)
-  | upload(Sheet, FileKind, Name)
+  | upload(Sheet, FileKind, Names)
   | link(Name, Sheet)
   | unlink(Name, Sheet)
   | remove_file(Sheet)
@@ -144,12 +144,20 @@ fn Model.take_action(edit self, client: TestClient, action: Action) {
       is_broken = @is_valve(name) and @has_break_on(name)
       if was_accepted(reply, @assets.has(name) and not is_broken) { _ = @stuck.swap_remove(name) }
     }
-    :upload(sheet, kind, name) => {
-      reply = send_file(client, sheet.name, kind.name, [name.name], sheet.contents())
-      if was_accepted(reply, @assets.has(name)) {
+    :upload(sheet, kind, names) => {
+      reply =
+        send_file(client, sheet.name, kind.name, names.map(name => name.name), sheet.contents())
+      are_known = names.all(name => @assets.has(name))
+      leaves_one_out = @links.any(link => link.1 == sheet and not names.has(link.0))
+      if not are_known {
+        expect refusal(reply) == "409 unknown_asset"
+      } else if leaves_one_out and @files.get(sheet) != kind {
+        expect refusal(reply) == "409 other_kind"
+      } else {
+        expect reply.status() == if @files.has(sheet) { 200 } else { 201 }
         @files[sheet] = kind
         _ = @damaged.swap_remove(sheet)
-        @links.add((name, sheet))
+        for name in names { @links.add((name, sheet)) }
       }
     }
     :link(name, sheet) => {
@@ -238,7 +246,7 @@ fn Model.take_action(edit self, client: TestClient, action: Action) {
       start([])
       expect save_assets(client, ["new main a b"]).status() == 507
       @check_packs(client, allowance: 70)
-      @check_downloads(client)
+      @check_files(client)
 
       set_disk_fault(:ok)
       start([])
@@ -254,7 +262,7 @@ fn Model.checked_state(self, client: TestClient) -> State {
 
   var built = State {}
   for sheet, kind in @files {
-    _ = built.archive.save("{sheet.name}", kind, fake_file(sheet.contents()))
+    _ = built.archive.save("{sheet.name}", kind, fake_file(sheet.contents()), [])
   }
 
   for name, (kind, places) in @assets {
@@ -293,10 +301,11 @@ fn Model.check_packs(self, client: TestClient, allowance: Size) {
   }
 }
 
-// Every file downloads with the bytes that were sent, unless it's been damaged since its last
-// upload.
-fn Model.check_downloads(self, client: TestClient) {
-  for sheet, _ in @files {
+// Every file has its kind, and downloads with the bytes that were sent unless it's been damaged
+// since its last upload.
+fn Model.check_files(self, client: TestClient) {
+  for sheet, kind in @files {
+    expect client.get("/files/{sheet.id()}").text_at("kind") == kind.name
     got = client.get("/files/{sheet.id()}/contents")
     expect if @damaged.has(sheet) { got.status() == 503 } else { got.body == sheet.contents() }
   }
@@ -309,10 +318,10 @@ const street: List<Action> = [
   :save(:a, :main, :b, :c),
   :save(:a10, :valve, :c, :d),
   :save(:b, :main, :d, :e),
-  :upload(:small, :valve_card, :a1),
-  :upload(:medium, :pipe_drawing, :a),
+  :upload(:small, :valve_card, [:a1]),
+  :upload(:medium, :pipe_drawing, [:a]),
   :link(:a10, :medium),
-  :upload(:large, :site_photo, :b),
+  :upload(:large, :site_photo, [:b]),
   :report(:a),
 ]
 
@@ -338,13 +347,13 @@ test "the server's packs follow a plain model of its records" (
     for action in actions {
       model.take_action(admin, action)
       model.check_packs(admin, allowance)
-      model.check_downloads(admin)
+      model.check_files(admin)
     }
   })
 }
 
 // A stored file may be damaged before it's uploaded again. Runs of any actions seldom do both.
-data Upload { sheet: Sheet, damage: Damage?, kind: FileKind, name: Name }
+data Upload { sheet: Sheet, damage: Damage?, kind: FileKind, names: Names }
 
 type Uploads = List<Upload> where it.size <= 12
 
@@ -354,11 +363,11 @@ test "files that are uploaded again follow the plain model" (uploads: Uploads) w
     admin = log_in("admin")
     var model = Model {}
     for action in street { model.take_action(admin, action) }
-    for Upload { sheet, damage, kind, name } in uploads {
+    for Upload { sheet, damage, kind, names } in uploads {
       if damage is some(how) { model.take_action(admin, :damage(sheet, how)) }
-      model.take_action(admin, :upload(sheet, kind, name))
+      model.take_action(admin, :upload(sheet, kind, names))
       model.check_packs(admin, allowance: 70)
-      model.check_downloads(admin)
+      model.check_files(admin)
     }
   })
 }
