@@ -29,6 +29,7 @@
 15. A full disk never keeps a crew who are logged in from a pack or its files, unless the server has
     something that it must save at its start.
 16. A file whose upload has just been accepted downloads with the bytes that were sent.
+17. An upload never changes a file's kind for an asset that it didn't name.
 
 ## Other rules
 - A water network's plans are sensitive, so nobody can sign up. An admin adds crews and records staff.
@@ -111,6 +112,9 @@
   before the tablet downloads it, the download gets 404, and the tablet should ask for the pack again.
 - Uploading the same bytes again gets 200 and not 201. It keeps one copy, under the new name and kind,
   and adds the new links to the old. To revise a drawing, upload the new one and remove the old.
+- Under another kind, that upload has to name every asset that the file is linked to. Otherwise it gets
+  409 `other_kind`, with `field` "kind", if nothing else refuses it. A request's headers hold 32 KB, so
+  a file with more assets than fit there has to be unlinked from some first.
 - The copy that's kept is the new one, so uploading a file again mends one that's damaged or missing on
   the disk. A repeat under an `idempotency-key` only gets its first reply, so mending takes a new key.
 - A download that's under way isn't affected when its file is uploaded again. One that's resumed after

@@ -71,13 +71,14 @@ pub fn Archive.assets_of(self, file: FileId) -> List<AssetId> {
 
 // If the archive has these bytes already, the file keeps its links, under the new name and kind.
 // The upload takes the place of the stored copy, which may be damaged, and the store frees that.
+// Returns none if that would change the file's kind for an asset that isn't one of `assets`.
 pub fn Archive.save(
   edit self,
   name: FileName,
   kind: FileKind,
   upload: attachments.File,
   assets: [AssetId],
-) -> FileId {
+) -> FileId? {
   // An asset that isn't named keeps each of its files, as the kind that it was.
   claim every asset: AssetId {
     every file: FileId {
@@ -89,7 +90,24 @@ pub fn Archive.save(
     }
   }
 
+  // Nothing else is refused, and a refusal changes nothing.
+  claim if result is none {
+    identical(self, old self)
+      and @documents.row(id_of(upload))?.kind != kind
+      and any asset: AssetId { @is_linked(asset, id_of(upload)) and not assets.has(asset) }
+  }
+
+  claim if result is some(saved) {
+    @documents.row(saved) == some(Document { name, kind, contents: upload })
+      and every asset in assets { @is_linked(asset, saved) }
+  }
+
   id = id_of(upload)
+  if @documents.get(id) is some(stored) and stored.kind != kind {
+    named = Set.of(assets)
+    if not @assets_of(id).all(asset => named.has(asset)) { return none }
+  }
+
   @documents.put(id, Document { name, kind, contents: upload })
   for asset in assets { @link(asset, id) }
   id

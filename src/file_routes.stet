@@ -87,7 +87,11 @@ fn upload(staff: RecordsStaff, edit out: http.Stream, request: Request, query: h
       // An empty card would make a pack look complete, and tell the crew nothing.
       error.check(contents.blob.size > 0, "the file is empty", code: "empty_file")
       is_new = not state.archive.documents.has(archive.id_of(contents))
-      id = state.archive.save(sent.name, sent.kind, contents, sent.asset)
+      id = state.archive.save(sent.name, sent.kind, contents, sent.asset) else {
+        refusal = error.conflict("another asset has this file as another kind", code: "other_kind")
+        fail error.with_field(refusal, "kind")
+      }
+
       http.json_of(if is_new { 201 } else { 200 }, view_by_id(state, id))
     },
   )

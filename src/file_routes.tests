@@ -31,7 +31,7 @@ test "the same bytes are one file, with the links of every upload" {
   with_server(() => {
     admin = log_in("admin")
     _ = save_assets(admin, ["M1 main A B", "V1 valve B C"])
-    first = send_file(admin, "old.pdf", "site_photo", ["M1"], "abc")
+    first = send_file(admin, "old.pdf", "pipe_drawing", ["M1"], "abc")
     second = send_file(admin, "new.pdf", "pipe_drawing", ["V1"], "abc")
     expect first.text_at("id") == "ba7816bf8f01cfea414140de5dae2223b00361a396177a9cb410ff61f20015ad"
     expect second.status() == 200 and second.text_at("id") == first.text_at("id")

@@ -20,6 +20,9 @@ fn set_up_depot(name: Str) -> Customer {
     "{name}-spur main {c} {d}",
     "{gate} valve {d} {name}-E",
   ])
+
+  // The access test sends the first upload again as each kind, so that file gets no other link.
+  _ = send_file(clerk, "{name}.png", "site_photo", [pipe], "{name}'s photo")
   card = send_file(clerk, "{name}.pdf", "valve_card", [valve], "{name}'s card").text_at("id")
   _ = clerk.put("/assets/{pipe}/files/{card}", "")
   _ = crew.put("/assets/{valve}/stuck", "")

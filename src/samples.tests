@@ -64,12 +64,8 @@ pub fn network_from(pieces: [Piece]) -> Network {
 
 // A file's bytes are its name, padded to its size.
 pub fn add_file(edit archive: Archive, name: Str, kind: FileKind, bytes: Size, assets: [Str]) {
-  _ = archive.save(
-    "{name}",
-    kind,
-    fake_file(name.pad_end(bytes)),
-    assets.map(asset => label(asset)),
-  )
+  named = assets.map(asset => label(asset))
+  expect archive.save("{name}", kind, fake_file(name.pad_end(bytes)), named) is not none
 }
 
 // The paper at position n is the file "Fn". It's linked to each of `pieces`, which wrap around.

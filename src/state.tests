@@ -20,7 +20,7 @@ fn add_break(edit state: State, number: Int, asset: AssetId) {
 }
 
 fn save_card(edit state: State, contents: Str = "card") -> FileId {
-  state.archive.save("card.pdf", :valve_card, fake_file(contents), [])
+  state.archive.save("card.pdf", :valve_card, fake_file(contents), []) else panic("it has one kind")
 }
 
 // Returns whether the rules let someone in this role make the edit.
