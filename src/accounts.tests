@@ -40,6 +40,22 @@ test "a new password ends the old one, and its sessions" {
   })
 }
 
+test "the members come in pages, and removing one between pages skips nobody else" {
+  with_server(() => {
+    admin = scenes.log_in("admin")
+    for name in ["zoe", "carl", "rita", "abe"] { _ = add_member(admin, name, "crew") }
+    first = admin.get("/members?limit=2")
+    expect scenes.listed(first, "members", "name") == "admin zoe"
+    expect admin.delete(path_of("zoe", admin)).status() == 204
+
+    second = admin.get("/members?limit=2&from={first.text_at("next")}")
+    expect scenes.listed(second, "members", "name") == "carl rita"
+    last = admin.get("/members?limit=2&from={second.text_at("next")}")
+    expect scenes.listed(last, "members", "name") == "abe" and not last.contains(`"next"`)
+    for limit in ["abc", "0", "1001"] { expect admin.get("/members?limit={limit}").status() == 400 }
+  })
+}
+
 fn members_seen_by(admin: TestClient) -> List<MemberView> {
   json.decode<MemberList>(admin.get("/members").body).members
 }
