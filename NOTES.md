@@ -43,6 +43,8 @@
 - Admins come only from the server's settings, and each name works there once, in any case of letters.
   So a removed admin isn't added back, and one who forgets their password needs a new name. A name that
   a crew or records staff already has doesn't become an admin.
+- Every list, including the members, has 100 items on a page unless `limit` asks for 1 to 1,000. Any
+  other `limit` gets 400, and a `from` that isn't one of that list's cursors gets the first page.
 - Ids and junction names are 1 to 64 letters, digits, `-` or `_`, and case matters.
 - An asset's kind can't change, and one with an open break can't be removed. Both get 409.
 - Saving a valve again doesn't clear its stuck mark. But one that's removed and added again is a new

@@ -9,6 +9,7 @@ import server/saved_state { Tx }
 import server/verbs { Verbs }
 import ./roles { Role }
 import ./state { database, State }
+import ./views { PageRequest }
 
 pub fn add_routes(edit router: http.Router<Text>) {
   router.write("POST /logout", log_out)
@@ -53,10 +54,11 @@ fn view_of(member: members.Member) -> MemberView {
   MemberView { id: member.id, name: member.name, role }
 }
 
-data MemberList is Json { members: List<MemberView> }
+data MemberPage is Json { members: List<MemberView>, next: Text? }
 
-fn list(_: Staff<Text>) -> MemberList {
-  MemberList { members: database.members().list().items.map(member => view_of(member)) }
+fn list(_: Staff<Text>, wanted: PageRequest) -> MemberPage {
+  page = database.members().list(wanted.from, wanted.limit)
+  MemberPage { members: page.items.map(member => view_of(member)), next: page.next }
 }
 
 // Admins come only from the server's settings, or one could add another and so remove the newest.

@@ -57,7 +57,7 @@ test "the members come in pages, and removing one between pages skips nobody els
 }
 
 fn members_seen_by(admin: TestClient) -> List<MemberView> {
-  json.decode<MemberList>(admin.get("/members").body).members
+  json.decode<MemberPage>(admin.get("/members").body).members
 }
 
 test "a later admin removes an earlier one for good" {
