@@ -1,10 +1,9 @@
 # Notes
 
 ## Open questions about the spec
-- **Should correcting a break onto a working valve mark that valve as stuck?** The ticket says that a
-  correction leaves every asset as it was. But rule 2 says that a valve with an open break never ends
-  a trace, and the mark is how packs, the outage and shutting know of it. So the valve is marked, as a
-  report would mark it. Otherwise another crew could be told to rely on a valve that's known to be broken.
+- **Should an upload that's repeated under its `idempotency-key` mend a damaged file?** Rule 16 is taken
+  to be about the first request under a key. A repeat gets that first reply and saves nothing, or it
+  could undo a later rename, unlinking or removal. So mending a file takes a new key, or none.
 
 ## Rules that must always hold
 1. Closing the valves that a pack names leaves no open path out of the broken section.
@@ -49,15 +48,17 @@
 - An asset's kind can't change, and one with an open break can't be removed. Both get 409.
 - Saving a valve again doesn't clear its stuck mark. But one that's removed and added again is a new
   valve, so reloading the network by removing everything first loses what the crews have found.
-- A break may be on any asset. Reporting one on a valve, or correcting one onto it, marks it as stuck
-  from then, unless it's stuck already. Closing the break or correcting it to another asset doesn't
-  clear that. Clearing the mark gets 409 while any open break is on the valve.
-  If older data has such a valve unmarked, the server marks it when it starts.
+- A break may be on any asset. Reporting one on a valve marks it as stuck from then, unless it's stuck
+  already. Closing the break or correcting it to another asset doesn't clear that. Clearing the mark gets
+  409 while any open break is on the valve. If older data has such a valve unmarked, the server marks it
+  when it starts.
 - Any crew may close any break, and that break's pack is then gone.
 - Any member may correct any break's `asset`, `note` or both. A field that's left out keeps its value,
   an empty `note` clears the note, and a correction that changes nothing is no error. The break keeps
   its place in the list, and its holds even if its new pack doesn't name them. Nothing else changes,
-  apart from that stuck mark.
+  apart from a valve's stuck mark.
+- Correcting a break onto a working valve marks that valve as stuck, as a report would. The mark is how
+  packs, the outage and shutting know of it, so no other crew is told to rely on a broken valve (rule 2).
 - A correction with a malformed value, a null or an unknown field gets 400, as a report does. Otherwise
   an unknown break gets 404, and then an unknown asset 409 `unknown_asset`. It isn't another break, so
   it works while the quota of breaks is full.
@@ -118,7 +119,7 @@
   409 `other_kind`, with `field` "kind", if nothing else refuses it. A request's headers hold 32 KB, so
   a file with more assets than fit there has to be unlinked from some first.
 - The copy that's kept is the new one, so uploading a file again mends one that's damaged or missing on
-  the disk. A repeat under an `idempotency-key` only gets its first reply, so mending takes a new key.
+  the disk.
 - A download that's under way isn't affected when its file is uploaded again. One that's resumed after
   that gets 200 and the whole file, and not 206, since each copy has its own `etag`.
 - An upload with a query field other than `name`, `kind` and `asset` gets 400 `unknown_name`, with the
