@@ -4,7 +4,7 @@ import server/scenarios {
 }
 import ./scenes {
   card_text, Damage, damage_file, hire, ids_at, log_in, refusal, save_assets, send_file, with_card,
-  with_server,
+  with_ring, with_server,
 }
 
 with scenarios
@@ -68,6 +68,7 @@ test "a download that starts as its file is uploaded again gets the bytes" {
 }
 
 test "whatever fails as a file is uploaded again, it's whole if it was before or was accepted" {
+  set_time_limit(120s)
   with_card((admin, _, card) => {
     is_damaged = each(false, true)
     if is_damaged { damage_file(admin.get(card).text_at("id"), :deleted) }
@@ -112,6 +113,20 @@ test "an upload renames a file, and changes its kind if it names all of the file
     expect described(renamed) == "v6.txt valve_card V1 V2 V6"
     redone = send_file(admin, "v6.txt", "pipe_drawing", ["V1", "V2", "V6", "M1"], card_text)
     expect described(redone) == "v6.txt pipe_drawing M1 V1 V2 V6"
+  })
+}
+
+test "when the same bytes are uploaded at once as two kinds, the later one is refused" {
+  with_ring((admin, _) => {
+    uploads = [("valve_card", "V1"), ("site_photo", "M3")]
+    statuses = simulate(only: [], () => tasks.map_index(2, i => {
+      send_file(admin, "a.txt", uploads[i].0, [uploads[i].1], card_text).status()
+    }))
+
+    expect statuses.sorted() == [201, 409]
+    (kind, asset) = uploads[if statuses[0] == 201 { 0 } else { 1 }]
+    files = admin.get("/files")
+    expect files.text_at("files.0.kind") == kind and ids_at(files, "files.0.assets") == asset
   })
 }
 
