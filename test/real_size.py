@@ -197,19 +197,18 @@ def check_resumed_download(file_id):
         assert hash_of(head, rest) == file_id
 
 
-def stored_copies():
-    folder = os.path.join(os.environ.get("DATA", "data"), "blobs")
-    return [copy.path for copy in os.scandir(folder) if copy.stat().st_size >= 1024 * MIB]
+def count_stored_copies():
+    return len(os.listdir(os.path.join(os.environ.get("DATA", "data"), "blobs")))
 
 
 def check_uploading_again(file_id):
     """One download is under way as the file is uploaded again, and another is resumed after it."""
-    path = f"/files/{file_id}/contents"
+    path, copies = f"/files/{file_id}/contents", count_stored_copies()
     with call("GET", path) as first:
         head, etag = first.read(MIB), first.headers["etag"]
         assert upload_largest_file() == file_id
         deadline = time.monotonic() + 60
-        while len(stored_copies()) > 1:
+        while count_stored_copies() > copies:
             assert time.monotonic() < deadline, "the file takes space twice"
             time.sleep(0.1)
         assert hash_of(head, first) == file_id
