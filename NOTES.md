@@ -1,10 +1,5 @@
 # Notes
 
-## Open questions about the spec
-- **Should an upload that's repeated under its `idempotency-key` mend a damaged file?** Rule 16 is taken
-  to be about the first request under a key. A repeat gets that first reply and saves nothing, or it
-  could undo a later rename, unlinking or removal. So mending a file takes a new key, or none.
-
 ## Rules that must always hold
 1. Closing the valves that a pack names leaves no open path out of the broken section.
 2. A stuck valve never ends the trace, so a crew is never told to rely on one. Nor does a valve that
@@ -27,7 +22,8 @@
 14. A correction that's refused changes nothing.
 15. A full disk never keeps a crew who are logged in from a pack or its files, unless the server has
     something that it must save at its start.
-16. A file whose upload has just been accepted downloads with the bytes that were sent.
+16. A file whose upload has just been accepted downloads with the bytes that were sent. A repeat under
+    its key isn't another upload.
 17. An upload never changes a file's kind for an asset that it didn't name.
 
 ## Other rules
@@ -119,7 +115,8 @@
   409 `other_kind`, with `field` "kind", if nothing else refuses it. A request's headers hold 32 KB, so
   a file with more assets than fit there has to be unlinked from some first.
 - The copy that's kept is the new one, so uploading a file again mends one that's damaged or missing on
-  the disk.
+  the disk. But a repeat under its `idempotency-key` gets the first reply and saves nothing, or it
+  could undo a later rename, unlinking or removal. So mending a file takes a new key, or none.
 - A download that's under way isn't affected when its file is uploaded again. One that's resumed after
   that gets 200 and the whole file, and not 206, since each copy has its own `etag`.
 - An upload with a query field other than `name`, `kind` and `asset` gets 400 `unknown_name`, with the
