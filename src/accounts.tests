@@ -1,7 +1,7 @@
 import tasks
 import server/scenarios { move_clock, power_loss, start, TestClient }
 import ./scenes {
-  add_member, hire, path_of, restart_with_admin, save_assets, try_login, with_server,
+  add_member, hire, path_of, restart_with_admin, save_assets, try_login, with_ring, with_server,
 }
 
 with scenarios
@@ -37,6 +37,17 @@ test "a new password ends the old one, and its sessions" {
     expect carl.post("/logout", "").status() == 401
     expect try_login("carl", "carl password").status() == 401
     expect try_login("carl", "a better secret").status() == 200
+  })
+}
+
+test "logging out ends that session, and no other" {
+  with_ring((_, _) => {
+    (first, second) = (hire("carl", "crew"), scenes.log_in("carl"))
+    expect first.post("/logout", "").status() == 204
+    expect first.get("/outage").status() == 401 and second.get("/outage").status() == 200
+
+    start([])
+    expect first.get("/outage").status() == 401 and second.get("/outage").status() == 200
   })
 }
 

@@ -1,5 +1,5 @@
 import server/scenarios { anonymous, kill, start, wait }
-import ./scenes { hire, log_in, save_assets, with_server }
+import ./scenes { card_text, hire, listed, log_in, save_assets, send_file, with_ring, with_server }
 
 test "an asset outlasts a kill, and keeps its kind" with scenarios {
   with_server(() => {
@@ -24,6 +24,25 @@ test "a batch with a malformed or repeated asset is refused" with scenarios {
     }
 
     expect save_assets(anonymous(), ["M1 main A B"]).status() == 401
+  })
+}
+
+test "an id has at most 64 letters, and its case matters" with scenarios {
+  with_ring((admin, _) => {
+    longest = "m".repeat(64)
+    expect save_assets(admin, ["{longest} main A B"]).status() == 204
+    expect admin.get("/assets/{longest}").status() == 200
+    expect save_assets(admin, ["{longest}m main A B"]).status() == 400
+    expect admin.get("/assets/V1").status() == 200 and admin.get("/assets/v1").status() == 404
+  })
+}
+
+test "a batch of over 5,000 assets is refused, and none of it is saved" with scenarios {
+  with_ring((admin, _) => {
+    before = admin.get("/assets").body
+    mains = List.filled_by(5_001, n => "N{n} main A B")
+    expect save_assets(admin, mains.map(line => line[..])).status() == 400
+    expect admin.get("/assets").body == before
   })
 }
 
@@ -59,6 +78,22 @@ test "a valve stays stuck through a new import, until records staff clear it" wi
 
     expect rita.delete("/assets/V1/stuck").status() == 204
     expect not carl.get("/assets/V1").contains("stuck_since")
+  })
+}
+
+test "a valve that's removed and added again has no stuck mark and no files" with scenarios {
+  with_ring((admin, x) => {
+    card = send_file(admin, "v2.txt", "valve_card", ["V2"], card_text).text_at("id")
+    expect admin.put("/assets/V2/stuck", "").status() == 204
+    expect listed(admin.get("/breaks/{x}/pack?allowance=0"), "valves") == "V1 V6 V3"
+
+    expect admin.delete("/assets/V2").status() == 204
+    expect save_assets(admin, ["V2 valve C D"]).status() == 204
+    valve = admin.get("/assets/V2")
+    expect not valve.contains("stuck_since") and valve.json_at("files") == "[]"
+    expect listed(admin.get("/breaks/{x}/pack?allowance=0"), "valves") == "V1 V2 V6"
+    expect admin.get("/files/{card}").json_at("assets") == "[]"
+    expect admin.get("/files/{card}/contents").body == card_text
   })
 }
 

@@ -39,6 +39,27 @@ test "the server starts and sends a broken valve's pack when its disk is full" {
   })
 }
 
+test "a break on a supply has a pack that isn't isolated, until the break is closed" {
+  with_ring((admin, _) => {
+    y = report_break(admin, "TANK").text_at("id")
+    got = pack_of(admin, y)
+    expect traced(got) == "TANK | V1 V5" and got.json_at("is_isolated") == "false"
+    expect ids_at(got, "goes_dry") == "M1 M2 M3 M4 M5" and got.json_at("fed_valves") == "[]"
+
+    expect admin.delete("/breaks/{y}").status() == 204
+    expect pack_of(admin, y).status() == 404
+  })
+}
+
+test "a note's limit counts bytes, and not letters" {
+  with_ring((admin, _) => {
+    for (letters, status) in [(1_000, 201), (1_001, 400)] {
+      report = json.object().put("asset", "M1").put("note", "é".repeat(letters))
+      expect admin.post("/breaks", report.finish()).status() == status
+    }
+  })
+}
+
 test "a report that's sent again under its idempotency key is one break" {
   with_server(() => {
     admin = log_in("admin")

@@ -1,6 +1,6 @@
 import tasks
 import server/scenarios {
-  anonymous, becomes_true, count_files_containing, power_loss, start, stored_rows, wait,
+  anonymous, becomes_true, count_files_containing, power_loss, start, stored_rows, TestClient, wait,
 }
 import ./scenes {
   card_text, Damage, damage_file, hire, ids_at, log_in, refusal, save_assets, send_file, with_card,
@@ -54,6 +54,28 @@ test "uploading a good copy mends a damaged file, which keeps its links and take
     expect admin.get("/files").int_at("files.size") == 1
     expect becomes_true(1m, () => count_files_containing(card_text[1..10]) == 1)
   })
+}
+
+test "an upload that's repeated under its key neither mends a file nor brings it back" {
+  with_ring((admin, _) => {
+    first = send_card_under_key(admin, "k")
+    expect first.status() == 201
+    card = "/files/{first.text_at("id")}"
+    damage_file(first.text_at("id"), :cut_short)
+    expect send_card_under_key(admin, "k").status() == 201
+    expect admin.get("{card}/contents").status() == 503
+
+    expect send_card_under_key(admin, "m").status() == 200
+    expect admin.get("{card}/contents").body == card_text
+
+    expect admin.delete(card).status() == 204
+    expect send_card_under_key(admin, "k").status() == 201
+    expect admin.get(card).status() == 404 and admin.get("{card}/contents").status() == 404
+  })
+}
+
+fn send_card_under_key(client: TestClient, key: Str) -> scenarios.Reply {
+  send_file(client.with_header("idempotency-key", key), "v1.txt", "valve_card", ["V1"], card_text)
 }
 
 test "a download that starts as its file is uploaded again gets the bytes" {
@@ -143,6 +165,13 @@ test "a bad upload saves nothing" {
     }
 
     expect admin.get("/assets/M1").int_at("files.size") == 0
+  })
+}
+
+test "a file's name has at most 255 bytes" {
+  with_ring((admin, _) => {
+    expect send_file(admin, "n".repeat(255), "valve_card", ["V1"], card_text).status() == 201
+    expect send_file(admin, "n".repeat(256), "valve_card", ["V1"], card_text).status() == 400
   })
 }
 

@@ -59,6 +59,18 @@ test "a valve that becomes stuck keeps its holds, and only its holders may shut 
   })
 }
 
+test "a shut that's repeated under its key doesn't bring back a hold that was released" {
+  with_ring((admin, x) => {
+    keyed = admin.with_header("idempotency-key", "k")
+    expect shut(keyed, x, ["V6"]).status() == 204 and release(admin, x, ["V6"]).status() == 200
+    expect shut(keyed, x, ["V6"]).status() == 204
+    expect admin.get("/outage").body == `{"shut":[],"dry":[]}`
+
+    expect shut(admin, x, ["V6"]).status() == 204
+    expect admin.get("/outage").body == `{"shut":["V6"],"dry":["M5"]}`
+  })
+}
+
 test "a hold outlasts an import and a restart, and keeps its break and its valve until released" {
   with_ring((admin, x) => {
     _ = shut(admin, x, ["V1", "V2", "V6"])

@@ -1,7 +1,9 @@
 import tasks
 import server/scenarios { TestClient }
 import ./samples { archive_from, distances, flood, id_set, linked_to, network_from, Paper, Piece }
-import ./scenes { hire, listed, log_in, report_break, save_assets, send_file, with_server }
+import ./scenes {
+  card_text, hire, listed, log_in, report_break, save_assets, send_file, with_ring, with_server,
+}
 
 with scenarios
 
@@ -55,6 +57,17 @@ test "a pack names what it leaves out, and is incomplete only if that's essentia
     expect listed(short, "omitted", "name") == "plan"
       and listed(short, "omitted", "need") == "essential"
     expect short.json_at("fallbacks.0.is_complete") == "false"  // M0 needs the plan too.
+  })
+}
+
+test "a pack has both of two files that share a name" {
+  with_ring((admin, x) => {
+    one = send_file(admin, "card.txt", "valve_card", ["V1"], card_text).text_at("id")
+    other = send_file(admin, "card.txt", "valve_card", ["V2"], "9 turns").text_at("id")
+    got = admin.get("/breaks/{x}/pack?allowance=1000")
+    expect listed(got, "files", "name") == "card.txt card.txt"
+    expect listed(got, "files") == "{one} {other}" and one != other
+    expect got.int_at("used_bytes") == 25 and got.json_at("valves_without_card") == `["V6"]`
   })
 }
 
