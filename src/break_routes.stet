@@ -26,12 +26,9 @@ fn report(caller: SignedIn<Text>, request: Request, sent: Report) -> Response {
   database.write(request, caller, (state, tx) => {
     if not state.network.assets.has(sent.asset) { fail views.unknown_asset() }
 
-    // Otherwise another break's pack could tell a crew to rely on a broken valve.
-    _ = state.network.mark_stuck(sent.asset, tx.now)
-
     id = tx.new_id()
     reported = Break { asset: sent.asset, note: sent.note, reported_at: tx.now }
-    state.breaks.insert(id, reported)
+    state.report_break(id, reported)
     Created(break_view(state, id, reported)).respond()
   })
 }
@@ -69,7 +66,7 @@ fn close(caller: SignedIn<Text>, request: Request, id: Str) -> Response {
       fail error.conflict("the break still holds a valve", code: "still_held")
     }
 
-    state.breaks.remove(id)
+    state.close_break(id)
     http.empty(204)
   })
 }
