@@ -4,6 +4,7 @@ import json { Json }
 import server/http { Request, Response, SignedIn }
 import server/verbs { Verbs }
 import ./network { Asset, AssetId, Junction }
+import ./refusals
 import ./roles { check_records_staff, RecordsStaff }
 import ./state { database }
 import ./views { asset_view, AssetView, PageRequest }
@@ -57,8 +58,7 @@ fn save(staff: RecordsStaff, request: Request, batch: Batch) -> Response {
       }
 
       if not state.network.save(new.id(), new.asset()) {
-        refusal = error.conflict("an asset's kind can't change", code: "kind_changed")
-        fail error.with_field(refusal, "assets[{at}].kind")
+        fail refusals.kind_changed("assets[{at}].kind")
       }
     }
 
@@ -83,7 +83,7 @@ fn show(_: SignedIn<Text>, request: Request, id: AssetId) -> AssetView {
 fn remove(staff: RecordsStaff, request: Request, id: AssetId) -> Response {
   database.write(request, staff.caller, (state, tx) => {
     check_records_staff(tx)
-    _ = error.found(state.network.assets.get(id))
+    if not state.network.assets.has(id) { fail error.not_found() }
     if state.has_break_on(id) {
       fail error.conflict("the asset has an open break", code: "open_break")
     }
@@ -101,7 +101,7 @@ fn remove(staff: RecordsStaff, request: Request, id: AssetId) -> Response {
 // Any crew may say that a valve is stuck, since that only makes a trace go further.
 fn mark_stuck(caller: SignedIn<Text>, request: Request, id: AssetId) -> Response {
   database.write(request, caller, (state, tx) => {
-    _ = error.found(state.network.assets.get(id))
+    if not state.network.assets.has(id) { fail error.not_found() }
     if not state.network.mark_stuck(id, tx.now) {
       fail error.conflict("only a valve can be stuck", code: "not_a_valve")
     }
@@ -113,7 +113,7 @@ fn mark_stuck(caller: SignedIn<Text>, request: Request, id: AssetId) -> Response
 fn mark_repaired(staff: RecordsStaff, request: Request, id: AssetId) -> Response {
   database.write(request, staff.caller, (state, tx) => {
     check_records_staff(tx)
-    _ = error.found(state.network.assets.get(id))
+    if not state.network.assets.has(id) { fail error.not_found() }
     if state.network.stuck_since.has(id) and state.has_break_on(id) {
       fail error.conflict("the valve has an open break", code: "open_break")
     }

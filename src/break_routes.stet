@@ -5,6 +5,7 @@ import server/http { Created, Reply, Request, Response, SignedIn }
 import server/verbs { Verbs }
 import ./manifest
 import ./network { AssetId }
+import ./refusals
 import ./state { Break, database, Note }
 import ./views { break_view, BreakView, PageRequest }
 
@@ -24,7 +25,7 @@ data Report is Json { asset: AssetId, note: Note = "" }
 
 fn report(caller: SignedIn<Text>, request: Request, sent: Report) -> Response {
   database.write(request, caller, (state, tx) => {
-    if not state.network.assets.has(sent.asset) { fail views.unknown_asset() }
+    if not state.network.assets.has(sent.asset) { fail refusals.unknown_asset() }
 
     id = tx.new_id()
     reported = Break { asset: sent.asset, note: sent.note, reported_at: tx.now }
@@ -51,7 +52,7 @@ fn correct(caller: SignedIn<Text>, request: Request, id: Str, sent: Correction) 
   database.write(request, caller, (state, tx) => {
     if not state.breaks.has(id) { fail error.not_found() }
     if sent.asset is some(asset) and not state.network.assets.has(asset) {
-      fail views.unknown_asset()
+      fail refusals.unknown_asset()
     }
 
     corrected = state.correct_break(id, sent.asset, sent.note, tx.now)

@@ -9,6 +9,7 @@ import server/rules
 import server/verbs { Verbs }
 import ./archive { Document, FileId, FileKind, FileName }
 import ./network { AssetId }
+import ./refusals
 import ./roles { check_records_staff, RecordsStaff }
 import ./state { database, State }
 import ./views { PageRequest }
@@ -87,10 +88,8 @@ fn upload(staff: RecordsStaff, edit out: http.Stream, request: Request, query: h
       // An empty card would make a pack look complete, and tell the crew nothing.
       error.check(contents.blob.size > 0, "the file is empty", code: "empty_file")
       is_new = not state.archive.documents.has(archive.id_of(contents))
-      id = state.archive.save(sent.name, sent.kind, contents, sent.asset) else {
-        refusal = error.conflict("another asset has this file as another kind", code: "other_kind")
-        fail error.with_field(refusal, "kind")
-      }
+      id = state.archive.save(sent.name, sent.kind, contents, sent.asset)
+        else fail refusals.other_kind("kind")
 
       http.json_of(if is_new { 201 } else { 200 }, view_by_id(state, id))
     },
@@ -98,7 +97,7 @@ fn upload(staff: RecordsStaff, edit out: http.Stream, request: Request, query: h
 }
 
 fn check_assets_exist(state: State, assets: [AssetId]) {
-  if not assets.all(asset => state.network.assets.has(asset)) { fail views.unknown_asset() }
+  if not assets.all(asset => state.network.assets.has(asset)) { fail refusals.unknown_asset() }
 }
 
 data FilePage is Json { files: List<FileView>, next: Text? }

@@ -7,8 +7,8 @@ import server/verbs { Verbs }
 import ./holds { Holds, Instructions }
 import ./network { AssetId, Network }
 import ./outage
+import ./refusals
 import ./state { database }
-import ./views
 
 pub fn add_routes(edit router: http.Router<Text>) {
   router.write("POST /breaks/:id/shut", shut_valves)
@@ -29,8 +29,7 @@ fn shut_valves(caller: SignedIn<Text>, request: Request, id: Str, sent: Valves) 
 
       // A valve may become stuck between a request whose reply was lost and its repeat.
       if state.network.stuck_since.has(valve) and not state.holds.pairs.has((id, valve)) {
-        refusal = error.conflict("a stuck valve can't be shut", code: "stuck_valve")
-        fail error.with_field(refusal, "valves[{at}]")
+        fail refusals.stuck_valve("valves[{at}]")
       }
     }
 
@@ -71,11 +70,8 @@ pub fn release_valves(caller: SignedIn<Text>, request: Request, id: Str, sent: V
 
 // `at` is the id's position in the request.
 fn check_valve(network: Network, id: AssetId, at: Size) {
-  asset = network.assets.get(id) else fail views.unknown_asset("valves[{at}]")
-  if asset.kind != :valve {
-    refusal = error.conflict("only a valve can be held", code: "not_a_valve")
-    fail error.with_field(refusal, "valves[{at}]")
-  }
+  asset = network.assets.get(id) else fail refusals.unknown_asset("valves[{at}]")
+  if asset.kind != :valve { fail refusals.not_a_valve("valves[{at}]") }
 }
 
 fn show_outage(_: SignedIn<Text>, request: Request) -> Response {

@@ -1,6 +1,5 @@
 // The shapes that several routes read or send. Replies have their own types, so that a field that's
 // added to a stored row isn't sent to clients by accident.
-import error
 import json { Json }
 import server/http
 import ./archive { FileId }
@@ -43,11 +42,6 @@ pub fn asset_view(state: State, id: AssetId, asset: Asset) -> AssetView {
     files: state.archive.files_of(id),
     held_by: state.holds.holders_of(id),
   }
-}
-
-// The refusal of a request whose field names an asset that isn't in the network.
-pub fn unknown_asset(field: Str = "asset") -> error.Error {
-  error.with_field(error.conflict("there's no such asset", code: "unknown_asset"), field)
 }
 
 pub data BreakView is Json {
