@@ -9,16 +9,16 @@ import ./refusals
 import ./state { Break, database, Note }
 import ./views { break_view, BreakView, PageRequest }
 
+// The options for a pack and for the outage. Each reads the whole network, and may describe all of
+// it. They're needed most just when the server is busy, so it lets them finish.
+pub const whole_network_read = http.Options { memory: 1 << 30, slow: :finish }
+
 pub fn add_routes(edit router: http.Router<Text>) {
   router.write("POST /breaks", report)
   router.read("GET /breaks", list)
   router.write("POST /breaks/:id/correct", correct)
   router.write("DELETE /breaks/:id", close)
-
-  // Where valves are missing or stuck, a pack can describe the whole network. It's needed most just
-  // then, so a busy server lets it finish.
-  packs = http.Options { memory: 1 << 30, slow: :finish }
-  router.with(packs, group => group.read("GET /breaks/:id/pack", show_pack))
+  router.with(whole_network_read, group => group.read("GET /breaks/:id/pack", show_pack))
 }
 
 data Report is Json { asset: AssetId, note: Note = "" }

@@ -114,6 +114,8 @@ fn show(_: SignedIn<Text>, request: Request, id: FileId) -> FileView {
   database.read(request, state => view_by_id(state, id))
 }
 
+// Another request may replace or remove the stored copy after it's looked up here, and before it's
+// opened. If nothing has been sent yet, the download then looks again.
 fn download(_: SignedIn<Text>, edit out: http.Stream, request: Request, id: FileId) {
   loop {
     document = database.read(request, state => error.found(state.archive.documents.get(id)))
@@ -125,7 +127,6 @@ fn download(_: SignedIn<Text>, edit out: http.Stream, request: Request, id: File
       document.name,
       edit out,
     ) catch failure {
-      // Another request may have replaced or removed this copy before it could be opened.
       is_stale = database.state().archive.documents.get(id)?.contents != document.contents
       if is_stale and out.status() == 0 { continue }
       fail failure

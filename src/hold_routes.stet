@@ -4,6 +4,7 @@ import error
 import json { Json }
 import server/http { Request, Response, SignedIn }
 import server/verbs { Verbs }
+import ./break_routes { whole_network_read }
 import ./holds { Holds, Instructions }
 import ./network { AssetId, Network }
 import ./outage
@@ -13,10 +14,7 @@ import ./state { database }
 pub fn add_routes(edit router: http.Router<Text>) {
   router.write("POST /breaks/:id/shut", shut_valves)
   router.write("POST /breaks/:id/release", release_valves)
-
-  // Like a pack, this reads the whole network, and is needed most when the server is busy.
-  outages = http.Options { memory: 1 << 30, slow: :finish }
-  router.with(outages, group => group.read("GET /outage", show_outage))
+  router.with(whole_network_read, group => group.read("GET /outage", show_outage))
 }
 
 data Valves is Json { valves: List<AssetId> } where valves.size <= 500, "has over 500 valves"
