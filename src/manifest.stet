@@ -1,6 +1,7 @@
 // A pack as the tablet gets it. It has all that a crew needs to make sense of its files offline.
-// promises.stet defines the terms in its claims, and proofs/ has the lemmas.
-part promises, proofs/manifest, proofs/fallbacks
+// promises.stet defines the terms in `build`'s claims, helper_terms.stet those in its helpers', and
+// proofs/ has the lemmas that lead from the second to the first.
+part promises, helper_terms, proofs/manifest, proofs/fallbacks
 
 import json { Json }
 import ./allowance { Files, total }

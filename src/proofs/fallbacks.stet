@@ -1,32 +1,6 @@
 // The lemmas that show that a manifest's fallbacks keep their promises.
 part of manifest
 
-spec fn holds_supply(network: Network, zone: Zone) -> Bool {
-  any id in zone.inside { network.assets.row(id)?.kind == :supply }
-}
-
-spec fn describes(state: State, chosen: Pack, zone: Zone, fallback: Fallback) -> Bool {
-  draws(state, chosen.section, zone, fallback)
-    and fallback.is_complete == every file: FileId {
-      if fallback.needs(state, file) { chosen.includes(file) }
-    }
-}
-
-spec fn draws(state: State, first: Zone, zone: Zone, fallback: Fallback) -> Bool {
-  are_views_of(state, fallback.section, zone.inside)
-    and (every id: AssetId {
-      fallback.if_fails.has(id) == (zone.boundary.has(id) and first.boundary.has(id))
-    })
-    and (every id: AssetId {
-      names(fallback.valves, id) == (zone.boundary.has(id) and not first.boundary.has(id))
-    })
-    and (if zone.boundary.all_distinct(id => id) {
-      fallback.if_fails.all_distinct(id => id) and are_true(state, fallback.valves)
-    })
-    and fallback.is_isolated
-      == not (holds_supply(state.network, first) or holds_supply(state.network, zone))
-}
-
 spec fn is_next_to(network: Network, first: Zone, zone: Zone) -> Bool {
   can_be_shut_off(network, first)
     and lists_only_its_own(network, first)

@@ -1,11 +1,6 @@
 // The lemmas that carry a pack's claims over to its manifest.
 part of manifest
 
-spec fn are_views_of(state: State, assets: [AssetView], ids: [AssetId]) -> Bool {
-  assets.size == ids.size
-    and every at, asset in assets { asset.id == ids[at] and asset.is_true(state) }
-}
-
 proof fn views_match(state: State, assets: [AssetView], ids: [AssetId]) {
   require are_views_of(state, assets, ids)
   claim every id: AssetId { names(assets, id) == ids.has(id) }
@@ -48,13 +43,6 @@ proof fn section_is_shown(
     }
   } by {
     region_holds_zone(state.network, broken, zone, region)
-  }
-}
-
-spec fn lists_loose_junctions(network: Network, zone: Zone, listed: [Junction]) -> Bool {
-  opaque
-  is_in_byte_order(listed) and every junction: Junction {
-    listed.has(junction) == (zone.junctions.has(junction) and network.has_one_asset_at(junction))
   }
 }
 
@@ -127,17 +115,6 @@ proof fn files_match(state: State, zone: Zone, section: [AssetView], valves: [As
   claim every file: FileId {
     pack.is_for(state.archive, zone, file)
       == (is_for_any(state, section, file) or is_for_any(state, valves, file))
-  }
-}
-
-spec fn are_entries_for(state: State, listed: [Entry], files: Files, need: Need) -> Bool {
-  listed.size == files.size and every at, entry in listed {
-    entry.id == files.entry_list()[at].key
-      and entry.bytes == files.entry_list()[at].value
-      and entry.need == need
-      and state.archive.documents.row(entry.id) is some(document)
-      and entry.name == document.name
-      and entry.kind == document.kind
   }
 }
 
