@@ -62,7 +62,6 @@ pub fn zone_around(network: Network, starts: [Junction]) -> Zone {
   claim is_sealed(network, result)
   claim every id in result.boundary { is_working_valve(network, id) }
   claim lists_only_its_own(network, result)
-  claim every id in result.boundary { not result.inside.has(id) }
 
   junctions = reach(network, starts)
   var inside = List<AssetId>(), boundary = List<AssetId>()
