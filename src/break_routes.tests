@@ -9,7 +9,7 @@ import ./scenes {
 
 with scenarios
 
-test "a break is listed, and holds on to its asset, until it's closed" {
+test "a break is listed, and keeps its asset from being removed, until it's closed" {
   with_server(() => {
     (admin, carl) = (log_in("admin"), hire("carl", "crew"))
     _ = save_assets(admin, ["M1 main A B"])
@@ -156,7 +156,7 @@ test "a corrected break keeps its holds, whether or not its new pack names them"
   })
 }
 
-test "a corrected break holds on to its new asset, and lets go of the old one" {
+test "a corrected break keeps its new asset from being removed, and not its old one" {
   with_noted_break((carl, x) => {
     admin = log_in("admin")
     expect move_break(carl, x, "M2").status() == 200

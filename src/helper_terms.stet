@@ -25,7 +25,7 @@ spec fn lists_loose_junctions(network: Network, zone: Zone, listed: [Junction]) 
   }
 }
 
-spec fn holds_supply(network: Network, zone: Zone) -> Bool {
+spec fn contains_supply(network: Network, zone: Zone) -> Bool {
   any id in zone.inside { network.assets.row(id)?.kind == :supply }
 }
 
@@ -48,5 +48,5 @@ spec fn draws(state: State, first: Zone, zone: Zone, fallback: Fallback) -> Bool
       fallback.if_fails.all_distinct(id => id) and are_true(state, fallback.valves)
     })
     and fallback.is_isolated
-      == not (holds_supply(state.network, first) or holds_supply(state.network, zone))
+      == not (contains_supply(state.network, first) or contains_supply(state.network, zone))
 }

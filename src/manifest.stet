@@ -195,7 +195,7 @@ fn fallback_for(
   is_section_isolated: Bool,
 ) -> Fallback {
   proved require every id: AssetId { first_valves.has(id) == chosen.section.boundary.has(id) }
-  proved require is_section_isolated == not holds_supply(state.network, chosen.section)
+  proved require is_section_isolated == not contains_supply(state.network, chosen.section)
   claim describes(state, chosen, zone, result)
   claim are_without_card(state, result.valves, result.valves_without_card)
   claim lists_loose_junctions(state.network, zone, result.loose_ends)
@@ -235,7 +235,7 @@ fn shows_card(state: State, valve: AssetView) -> Bool {
 }
 
 fn has_supply(state: State, zone: Zone) -> Bool {
-  claim result == holds_supply(state.network, zone)
+  claim result == contains_supply(state.network, zone)
 
   zone.inside.any(id => state.network.asset(id).kind == :supply)
 }

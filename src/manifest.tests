@@ -1,6 +1,8 @@
 import tasks
 import server/scenarios { TestClient }
-import ./samples { archive_from, distances, flood, id_set, linked_to, network_from, Paper, Piece }
+import ./samples {
+  archive_from, distances, model_zone, id_set, linked_to, network_from, Paper, Piece,
+}
 import ./scenes {
   card_text, hire, listed, log_in, report_break, save_assets, send_file, with_ring, with_server,
 }
@@ -133,29 +135,29 @@ test "a pack that's built during other changes shows one moment" {
 
 fn ids(assets: [AssetView]) -> Set<Text> { id_set(assets.map(asset => asset.id)) }
 
-fn holds_supply(pieces: [Piece], zone: samples.ModelZone) -> Bool {
+fn model_has_supply(pieces: [Piece], zone: samples.ModelZone) -> Bool {
   List
     .filled_by(pieces.size, at => at)
     .any(at => pieces[at].is_supply() and zone.inside.has("A{at}"))
 }
 
-test "each valve's fallback says what flooding past that valve would find" (
+test "each valve's fallback says what tracing past that valve would find" (
   broken: Piece,
   others: List<Piece>,
 ) {
   pieces = [broken] + others
   reported = Break { asset: "A0", note: "", reported_at: Moment.epoch() }
   got = build(State { network: network_from(pieces) }, "id", reported, 0, Moment.epoch())
-  expect got.is_isolated == not holds_supply(pieces, flood(pieces, 0))
+  expect got.is_isolated == not model_has_supply(pieces, model_zone(pieces, 0))
 
   for valve in got.valves {
     [fallback] =
       got.fallbacks.filter(it => it.if_fails.has(valve.id)) else panic("not one fallback")
-    expected = flood(pieces, 0, failed: valve.id)
+    expected = model_zone(pieces, 0, failed: valve.id)
     passed = id_set(fallback.if_fails)
     expect ids(got.valves).difference(passed).union(ids(fallback.valves)) == expected.boundary
     expect ids(got.section).union(passed).union(ids(fallback.section)) == expected.inside
-    expect fallback.is_isolated == not holds_supply(pieces, expected)
+    expect fallback.is_isolated == not model_has_supply(pieces, expected)
   }
 }
 
@@ -206,7 +208,7 @@ fn file_names(entries: [Entry]) -> List<Text> { entries.map(entry => "{entry.nam
 
 // Ranks the files in NOTES.md's order, with the lowest first. It leaves some ties open.
 fn model_ranks(pieces: [Piece], papers: [Paper]) -> Map<Text, (Bool, Int, Int)> {
-  (section, steps) = (flood(pieces, 0), distances(pieces))
+  (section, steps) = (model_zone(pieces, 0), distances(pieces))
   var places = Map<Text, Int>()
   for at, piece in pieces {
     if at == 0 {
@@ -257,7 +259,7 @@ fn take_in_turn(wanted: [Entry], allowance: Size) -> (List<Entry>, List<Entry>) 
 }
 
 fn expect_last_files_lost(pieces: [Piece], papers: [Paper]) {
-  section = flood(pieces, 0)
+  section = model_zone(pieces, 0)
   essential = linked_to(section.assets(), papers, pieces.size)
   wanted = manifest_of(pieces, papers, papers.sum(paper => paper.bytes())).files
   expect Set.of(file_names(wanted.filter(entry => entry.need == :essential))) == essential
@@ -270,11 +272,13 @@ fn expect_last_files_lost(pieces: [Piece], papers: [Paper]) {
       expect (got.files, got.omitted) == take_in_turn(wanted, allowance)
       expect got.used_bytes == got.files.sum(entry => entry.bytes)
 
-      held = Set.of(file_names(got.files))
-      expect got.is_complete == held.has_all(essential)
+      included = Set.of(file_names(got.files))
+      expect got.is_complete == included.has_all(essential)
       for fallback in got.fallbacks {
-        own = flood(pieces, 0, failed: fallback.if_fails[0]).assets().difference(section.assets())
-        expect fallback.is_complete == held.has_all(linked_to(own, papers, pieces.size))
+        own = model_zone(pieces, 0, failed: fallback.if_fails[0])
+          .assets()
+          .difference(section.assets())
+        expect fallback.is_complete == included.has_all(linked_to(own, papers, pieces.size))
       }
     }
   }
@@ -401,7 +405,8 @@ test "the loose ends are the places that just one piece reaches" (
 ) {
   pieces = [broken] + others
   got = manifest_of(pieces, [], 0)
-  expect got.loose_ends.map(end => end[..]) == model_loose_ends(pieces, flood(pieces, 0).inside)
+  expect got.loose_ends.map(end => end[..])
+    == model_loose_ends(pieces, model_zone(pieces, 0).inside)
   for fallback in got.fallbacks {
     own = ids(fallback.section).union(id_set(fallback.if_fails))
     expect fallback.loose_ends.map(end => end[..]) == model_loose_ends(pieces, own)

@@ -38,7 +38,7 @@ spec fn is_truthful(archive: Archive, filling: Filling) -> Bool {
     and every file, _ in filling.omitted { not filling.included.has(file) }
 }
 
-// A broken valve can't hold water back, so the trace starts from both ends of whatever is broken.
+// A broken valve can't stop water, so the trace starts from both ends of whatever is broken.
 pub fn build(network: Network, archive: Archive, broken: AssetId, allowance: Size) -> Pack {
   // The section has the break in it, goes no further than water can, and is shut off by valves that
   // aren't stuck. So is whatever lies behind any one of those valves.

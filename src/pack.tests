@@ -1,5 +1,5 @@
 import ./samples {
-  add_file, archive_from, flood, id_set, linked_to, network_from, network_of, Paper, Piece,
+  add_file, archive_from, model_zone, id_set, linked_to, network_from, network_of, Paper, Piece,
 }
 
 fn names(archive: Archive, files: Files) -> List<Text> {
@@ -54,7 +54,7 @@ test "two valves that lead to the same place share one fallback" {
   expect pack.fallbacks.map(zone => zone.boundary) == [["V1", "V2", "V3"]]
 }
 
-// The model fails each boundary valve in turn, and floods the whole network again.
+// The model fails each boundary valve in turn, and traces again.
 test "a pack agrees with the spec's own words" (
   broken: Piece,
   others: List<Piece>,
@@ -66,11 +66,11 @@ test "a pack agrees with the spec's own words" (
   var sizes = Map<Text, Int>()
   for at, paper in papers { sizes["F{at}"] = paper.bytes() }
 
-  section = flood(pieces, 0)
+  section = model_zone(pieces, 0)
   essential = linked_to(section.assets(), papers, pieces.size)
   var wanted = copy essential
   for valve in section.boundary {
-    wanted.add_all(linked_to(flood(pieces, 0, failed: valve).assets(), papers, pieces.size))
+    wanted.add_all(linked_to(model_zone(pieces, 0, failed: valve).assets(), papers, pieces.size))
   }
 
   pack = build(network_from(pieces), archive, "A0", Int(allowance))

@@ -101,8 +101,9 @@ pub data ModelZone { inside: Set<Text>, boundary: Set<Text> }
 
 pub fn ModelZone.assets(self) -> Set<Text> { @inside.union(@boundary) }
 
-// Floods the network from the piece at `broken`, with every working valve closed but `failed`.
-pub fn flood(pieces: [Piece], broken: Int, failed: Str = "") -> ModelZone {
+// Models the trace. It spreads from the piece at `broken`, with every working valve closed but
+// `failed`.
+pub fn model_zone(pieces: [Piece], broken: Int, failed: Str = "") -> ModelZone {
   var wet = Set.of([pieces[broken].from, pieces[broken].to])
   for _ in Place.all {
     for at, piece in pieces {
@@ -172,8 +173,8 @@ pub fn Town.holds(self) -> Holds {
   built
 }
 
-// Floods the network from its supplies, with these valves shut unless they're stuck.
-pub fn model_wet(pieces: [Piece], shut: Set<Text>) -> Set<Place> {
+// Models `Layout.flood`. It spreads from the supplies, with these valves shut unless they're stuck.
+pub fn model_flood(pieces: [Piece], shut: Set<Text>) -> Set<Place> {
   var wet = Set.of(pieces.filter(piece => piece.is_supply()).map(piece => piece.from))
   for _ in Place.all {
     for at, piece in pieces {
@@ -189,7 +190,7 @@ pub fn model_wet(pieces: [Piece], shut: Set<Text>) -> Set<Place> {
 
 // Returns the mains that have water with the first valves shut, and none with the second.
 pub fn model_dry(pieces: [Piece], before: Set<Text>, after: Set<Text>) -> List<Text> {
-  dried = model_wet(pieces, before).difference(model_wet(pieces, after))
+  dried = model_flood(pieces, before).difference(model_flood(pieces, after))
   List
     .filled_by(pieces.size, at => at)
     .filter(at => pieces[at].part == :main and dried.has(pieces[at].from))

@@ -1,7 +1,7 @@
 import server/scenarios { TestClient }
 import ./manifest
 import ./outage
-import ./samples { flood, model_dry, model_wet, network_from, Town }
+import ./samples { model_zone, model_dry, model_flood, network_from, Town }
 import ./scenes { ids_at, listed, report_break, save_assets, send_file, shut, with_ring }
 import ./state { Break, State }
 
@@ -99,7 +99,7 @@ test "a pack's warnings agree with flooding the network, and holds don't change 
   state = State { network: network_from(pieces), holds: town.holds() }
   reported = Break { asset: "A0", note: "", reported_at: Moment.epoch() }
   got = manifest.build(state, "ours", reported, 0, Moment.epoch())
-  section = flood(pieces, 0)
+  section = model_zone(pieces, 0)
   expect samples.id_set(got.valves.map(valve => valve.id)) == section.boundary
 
   (before, after) =
@@ -112,7 +112,7 @@ test "a pack's warnings agree with flooding the network, and holds don't change 
     if section.inside.has("A{at}") { section_places.extend([piece.from, piece.to]) }
   }
 
-  wet_outside = model_wet(pieces, after).difference(section_places)
+  wet_outside = model_flood(pieces, after).difference(section_places)
   for at, piece in pieces {
     is_fed = wet_outside.has(piece.from) or wet_outside.has(piece.to)
     if is_fed and section.boundary.has("A{at}") { fed.push("A{at}") }

@@ -1,4 +1,4 @@
-import ./samples { flood, id_set, label, network_from, network_of, Piece }
+import ./samples { model_zone, id_set, label, network_from, network_of, Piece }
 
 // Traces from the junctions A and B, and lists what's inside, and then the valves to close.
 fn traced(assets: [Str]) -> Text {
@@ -25,10 +25,10 @@ test "a ring without valves has no boundary" {
   expect traced(["M1 main A B", "M2 main B C", "M3 main C A"]) == "M1 M3 M2 | "
 }
 
-test "the trace agrees with flooding the network" (broken: Piece, others: List<Piece>) {
+test "the trace agrees with its slow model" (broken: Piece, others: List<Piece>) {
   pieces = [broken] + others
   zone = zone_around(network_from(pieces), [label(broken.from.name), label(broken.to.name)])
-  expected = flood(pieces, 0)
+  expected = model_zone(pieces, 0)
   expect id_set(zone.inside) == expected.inside and zone.inside.size == expected.inside.size
   expect id_set(zone.boundary) == expected.boundary and zone.boundary.size == expected.boundary.size
 }

@@ -273,10 +273,10 @@ proof fn joined_has_supplies(
 ) {
   require can_be_shut_off(state.network, first), are_joined(state, first, zone, section, valves)
   claim has_no_supply(section)
-    == not (holds_supply(state.network, first) or holds_supply(state.network, zone))
+    == not (contains_supply(state.network, first) or contains_supply(state.network, zone))
 }
 
-proof fn region_holds_next(
+proof fn region_contains_next(
   network: Network,
   first: Zone,
   zone: Zone,
@@ -320,8 +320,8 @@ proof fn joined_is_smallest(
       every asset in section { is_within(state.network, asset.id, region) }
     }
   } by {
-    region_holds_zone(state.network, broken, first, region)
-    region_holds_next(state.network, first, zone, failed, region)
+    region_contains_zone(state.network, broken, first, region)
+    region_contains_next(state.network, first, zone, failed, region)
   }
 }
 

@@ -42,7 +42,7 @@ proof fn section_is_shown(
       every asset in section { is_within(state.network, asset.id, region) }
     }
   } by {
-    region_holds_zone(state.network, broken, zone, region)
+    region_contains_zone(state.network, broken, zone, region)
   }
 }
 
@@ -73,7 +73,7 @@ proof fn effects_are_shown(
   views_match(state, manifest.valves, zone.boundary)
 }
 
-proof fn region_holds_zone(network: Network, broken: AssetId, zone: Zone, region: Zone) {
+proof fn region_contains_zone(network: Network, broken: AssetId, zone: Zone, region: Zone) {
   require is_traced(network, broken, zone)
   require can_be_shut_off(network, region), is_within(network, broken, region)
   claim every junction in zone.junctions { region.junctions.has(junction) }
