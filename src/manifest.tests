@@ -1,8 +1,10 @@
 import tasks
 import server/scenarios { TestClient }
-import ./samples {
-  archive_from, distances, model_zone, id_set, linked_to, network_from, Paper, Piece,
+import ./models {
+  linked_to, model_has_supply, model_loose_ends, model_ranks, model_without_card, model_zone,
+  take_in_turn,
 }
+import ./samples { archive_from, id_set, network_from, Paper, Piece }
 import ./scenes {
   card_text, hire, listed, log_in, report_break, save_assets, send_file, with_ring, with_server,
 }
@@ -135,12 +137,6 @@ test "a pack that's built during other changes shows one moment" {
 
 fn ids(assets: [AssetView]) -> Set<Text> { id_set(assets.map(asset => asset.id)) }
 
-fn model_has_supply(pieces: [Piece], zone: samples.ModelZone) -> Bool {
-  List
-    .filled_by(pieces.size, at => at)
-    .any(at => pieces[at].is_supply() and zone.inside.has("A{at}"))
-}
-
 test "each valve's fallback says what tracing past that valve would find" (
   broken: Piece,
   others: List<Piece>,
@@ -206,30 +202,6 @@ fn a_paper_each(pieces: [Piece]) -> List<Paper> {
 
 fn file_names(entries: [Entry]) -> List<Text> { entries.map(entry => "{entry.name}") }
 
-// Ranks the files in NOTES.md's order, with the lowest first. It leaves some ties open.
-fn model_ranks(pieces: [Piece], papers: [Paper]) -> Map<Text, (Bool, Int, Int)> {
-  (section, steps) = (model_zone(pieces, 0), distances(pieces))
-  var places = Map<Text, Int>()
-  for at, piece in pieces {
-    if at == 0 {
-      places["A0"] = 0
-    } else if section.boundary.has("A{at}") {
-      places["A{at}"] = 1
-    } else if section.inside.has("A{at}") {
-      places["A{at}"] = 2 + min(steps[piece.from], steps[piece.to])
-    }
-  }
-
-  var ranks = Map<Text, (Bool, Int, Int)>()
-  for at, paper in papers {
-    kind = [FileKind.valve_card, :pipe_drawing, :site_photo].find(paper.kind) else panic("a kind")
-    best_place = paper.assets(pieces.size).filter_map(asset => places.get(asset)).min()
-    ranks["F{at}"] = (best_place is none, kind, best_place else 0)
-  }
-
-  ranks
-}
-
 fn expect_in_order(pieces: [Piece], papers: [Paper]) {
   ranks = model_ranks(pieces, papers)
   everything = manifest_of(pieces, papers, papers.sum(paper => paper.bytes()))
@@ -245,17 +217,6 @@ test "files go by need, by kind, and then from the break outward" (
   pieces = [broken] + others
   expect_in_order(pieces, papers)
   expect_in_order(pieces, a_paper_each(pieces))
-}
-
-// Goes down the whole pack's list, and takes each file that still fits.
-fn take_in_turn(wanted: [Entry], allowance: Size) -> (List<Entry>, List<Entry>) {
-  var taken = List<Entry>(), left_out = List<Entry>()
-  for entry in wanted {
-    fits = taken.sum(other => other.bytes) + entry.bytes <= allowance
-    if fits { taken.push(entry) } else { left_out.push(entry) }
-  }
-
-  (taken, left_out)
 }
 
 fn expect_last_files_lost(pieces: [Piece], papers: [Paper]) {
@@ -330,12 +291,6 @@ test "a photo isn't a card, and a card that doesn't fit still is" {
   })
 }
 
-fn model_without_card(valves: [AssetView], papers: [Paper], piece_count: Size) -> List<AssetId> {
-  cards = papers.filter(paper => paper.kind == :valve_card)
-  carded = cards.flat_map(card => card.assets(piece_count))
-  valves.map(valve => valve.id).filter(id => not carded.has(id))
-}
-
 test "the valves without a card are those that no card is linked to" (
   broken: Piece,
   others: FewPieces,
@@ -385,18 +340,6 @@ test "a valve's far end is its fallback's loose end, and the pack's once the val
     _ = admin.put("/assets/V3/stuck", "")
     expect admin.get(path).json_at("loose_ends") == `["F"]`
   })
-}
-
-// Places are in the order of their names.
-fn model_loose_ends(pieces: [Piece], assets: Set<Text>) -> List<Str> {
-  samples.Place.all
-    .filter(place => {
-      meeting = List
-        .filled_by(pieces.size, at => at)
-        .filter(at => pieces[at].from == place or pieces[at].to == place)
-      meeting is [only] and assets.has("A{only}")
-    })
-    .map(place => place.name)
 }
 
 test "the loose ends are the places that just one piece reaches" (

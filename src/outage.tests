@@ -1,5 +1,6 @@
 import server/scenarios { anonymous, TestClient }
-import ./samples { model_dry, network_from, Town }
+import ./models { model_dry }
+import ./samples { network_from, Town }
 import ./scenes { hire, ids_at, release, report_break, shut, with_ring }
 
 with scenarios

@@ -1,6 +1,5 @@
-import ./samples {
-  add_file, archive_from, model_zone, id_set, linked_to, network_from, network_of, Paper, Piece,
-}
+import ./models { linked_to, model_zone }
+import ./samples { add_file, archive_from, id_set, network_from, network_of, Paper, Piece }
 
 fn names(archive: Archive, files: Files) -> List<Text> {
   files.keys().map(id => "{archive.document(id).name}")

@@ -1,5 +1,4 @@
-// Networks and files for tests, and a slow model of the trace that shares no code with the real
-// one.
+// Networks, files and holds for tests, both written out and generated.
 import server/attachments { fake_file }
 import ./archive { Archive, FileKind }
 import ./holds { Holds }
@@ -87,57 +86,6 @@ pub fn archive_from(papers: [Paper], piece_count: Size) -> Archive {
   built
 }
 
-// Returns the names of the files that are linked to any of these assets.
-pub fn linked_to(assets: Set<Text>, papers: [Paper], piece_count: Size) -> Set<Text> {
-  var found = Set<Text>()
-  for at, paper in papers {
-    if paper.assets(piece_count).any(asset => assets.has(asset)) { found.add("F{at}") }
-  }
-
-  found
-}
-
-pub data ModelZone { inside: Set<Text>, boundary: Set<Text> }
-
-pub fn ModelZone.assets(self) -> Set<Text> { @inside.union(@boundary) }
-
-// Models the trace. It spreads from the piece at `broken`, with every working valve closed but
-// `failed`.
-pub fn model_zone(pieces: [Piece], broken: Int, failed: Str = "") -> ModelZone {
-  var wet = Set.of([pieces[broken].from, pieces[broken].to])
-  for _ in Place.all {
-    for at, piece in pieces {
-      is_closed = piece.part == :valve and "A{at}" != failed
-      if not is_closed and (wet.has(piece.from) or wet.has(piece.to)) {
-        wet.extend([piece.from, piece.to])
-      }
-    }
-  }
-
-  var zone = ModelZone { inside: Set(), boundary: Set() }
-  for at, piece in pieces {
-    if wet.has(piece.from) and wet.has(piece.to) { zone.inside.add("A{at}") }
-    if wet.has(piece.from) != wet.has(piece.to) { zone.boundary.add("A{at}") }
-  }
-
-  zone
-}
-
-// Returns the fewest pieces that water passes through between the first piece and each place.
-pub fn distances(pieces: [Piece]) -> Map<Place, Int> {
-  var found = Map<Place, Int>()
-  for end in [pieces[0].from, pieces[0].to] { found[end] = 0 }
-  for steps in 0..Place.all.size {
-    for piece in pieces.filter(piece => piece.part != :valve) {
-      for (near, far) in [(piece.from, piece.to), (piece.to, piece.from)] {
-        if found.get(near) == steps and not found.has(far) { found[far] = steps + 1 }
-      }
-    }
-  }
-
-  found
-}
-
 pub fn id_set(ids: [AssetId]) -> Set<Text> { Set.of(ids.map(id => "{id}")) }
 
 pub type Crew = ours | theirs | others
@@ -171,29 +119,4 @@ pub fn Town.holds(self) -> Holds {
   }
 
   built
-}
-
-// Models `Layout.flood`. It spreads from the supplies, with these valves shut unless they're stuck.
-pub fn model_flood(pieces: [Piece], shut: Set<Text>) -> Set<Place> {
-  var wet = Set.of(pieces.filter(piece => piece.is_supply()).map(piece => piece.from))
-  for _ in Place.all {
-    for at, piece in pieces {
-      is_closed = piece.part == :valve and shut.has("A{at}")
-      if not is_closed and (wet.has(piece.from) or wet.has(piece.to)) {
-        wet.extend([piece.from, piece.to])
-      }
-    }
-  }
-
-  wet
-}
-
-// Returns the mains that have water with the first valves shut, and none with the second.
-pub fn model_dry(pieces: [Piece], before: Set<Text>, after: Set<Text>) -> List<Text> {
-  dried = model_flood(pieces, before).difference(model_flood(pieces, after))
-  List
-    .filled_by(pieces.size, at => at)
-    .filter(at => pieces[at].part == :main and dried.has(pieces[at].from))
-    .map(at => "A{at}")
-    .sorted()
 }

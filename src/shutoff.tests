@@ -1,7 +1,8 @@
 import server/scenarios { TestClient }
 import ./manifest
 import ./outage
-import ./samples { model_zone, model_dry, model_flood, network_from, Town }
+import ./models { model_dry, model_flood, model_zone }
+import ./samples { network_from, Town }
 import ./scenes { ids_at, listed, report_break, save_assets, send_file, shut, with_ring }
 import ./state { Break, State }
 

@@ -1,4 +1,5 @@
-import ./samples { model_zone, id_set, label, network_from, network_of, Piece }
+import ./models { model_zone }
+import ./samples { id_set, label, network_from, network_of, Piece }
 
 // Traces from the junctions A and B, and lists what's inside, and then the valves to close.
 fn traced(assets: [Str]) -> Text {
