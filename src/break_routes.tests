@@ -1,6 +1,6 @@
 import json
 import tasks
-import server/scenarios { anonymous, kill, set_disk_fault, start, TestClient, wait }
+import server/scenarios { anonymous, kill, start, TestClient, wait }
 import ./samples
 import ./scenes {
   correct_break, hire, ids_at, listed, log_in, move_break, refusal, release, report_break,
@@ -24,18 +24,6 @@ test "a break is listed, and keeps its asset from being removed, until it's clos
     expect carl.delete("/breaks/{id}").status() == 204
     expect carl.delete("/breaks/{id}").status() == 404
     expect admin.delete("/assets/M1").status() == 204
-  })
-}
-
-test "the server starts and sends a broken valve's pack when its disk is full" {
-  with_server(() => {
-    admin = log_in("admin")
-    _ = save_assets(admin, ["V1 valve A B"])
-    id = report_break(admin, "V1").text_at("id")
-    kill()
-    set_disk_fault(:full)
-    start([])
-    expect admin.get("/breaks/{id}/pack?allowance=0").status() == 200
   })
 }
 

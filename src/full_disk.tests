@@ -1,8 +1,8 @@
 // These scenes start the server while its disk is full.
 import server/scenarios { kill, power_loss, set_disk_fault, start }
 import ./scenes {
-  card_text, hire, ids_at, listed, log_in, path_of, report_break, restart_with_admin, shut,
-  with_card, with_ring,
+  card_text, hire, ids_at, listed, log_in, path_of, report_break, restart_with_admin, save_assets,
+  shut, with_card, with_ring, with_server,
 }
 
 with scenarios
@@ -29,6 +29,18 @@ test "after a power cut or a failed save on a full disk, a crew still gets its p
     set_disk_fault(:ok)
     start([])
     expect shut(carl, x, ["V1"]).status() == 204
+  })
+}
+
+test "the server starts and sends a broken valve's pack when its disk is full" {
+  with_server(() => {
+    admin = log_in("admin")
+    _ = save_assets(admin, ["V1 valve A B"])
+    id = report_break(admin, "V1").text_at("id")
+    kill()
+    set_disk_fault(:full)
+    start([])
+    expect admin.get("/breaks/{id}/pack?allowance=0").status() == 200
   })
 }
 
