@@ -4,7 +4,7 @@ import ./models {
   linked_to, model_has_supply, model_loose_ends, model_ranks, model_without_card, model_zone,
   take_in_turn,
 }
-import ./samples { archive_from, id_set, network_from, Paper, Piece }
+import ./samples { id_set, manifest_of, Paper, Piece, state_from }
 
 fn ids(assets: [AssetView]) -> Set<Text> { id_set(assets.map(asset => asset.id)) }
 
@@ -13,8 +13,7 @@ test "each valve's fallback says what tracing past that valve would find" (
   others: List<Piece>,
 ) {
   pieces = [broken] + others
-  reported = Break { asset: "A0", note: "", reported_at: Moment.epoch() }
-  got = build(State { network: network_from(pieces) }, "id", reported, 0, Moment.epoch())
+  got = manifest_of(state_from(pieces))
   expect got.is_isolated == not model_has_supply(pieces, model_zone(pieces, 0))
 
   for valve in got.valves {
@@ -32,13 +31,6 @@ test "each valve's fallback says what tracing past that valve would find" (
 type FewPieces = List<Piece> where it.size <= 10
 type FewPapers = List<Paper> where it.size <= 12
 
-// The manifest for a break on the first piece.
-fn manifest_of(pieces: [Piece], papers: [Paper], allowance: Size) -> Manifest {
-  state = State { network: network_from(pieces), archive: archive_from(papers, pieces.size) }
-  reported = Break { asset: "A0", note: "", reported_at: Moment.epoch() }
-  build(state, "id", reported, allowance, Moment.epoch())
-}
-
 // Generated papers tend to be shared, which hides the part that any one asset plays.
 fn a_paper_each(pieces: [Piece]) -> List<Paper> {
   List.filled_by(pieces.size, at => Paper { kind: :pipe_drawing, padding: 0, pieces: [u8(at)] })
@@ -48,7 +40,7 @@ fn file_names(entries: [Entry]) -> List<Text> { entries.map(entry => "{entry.nam
 
 fn expect_in_order(pieces: [Piece], papers: [Paper]) {
   ranks = model_ranks(pieces, papers)
-  everything = manifest_of(pieces, papers, papers.sum(paper => paper.bytes()))
+  everything = manifest_of(state_from(pieces, papers), papers.sum(paper => paper.bytes()))
   expect everything.omitted.is_empty()
   expect file_names(everything.files).map(name => ranks[name]).is_sorted()
 }
@@ -66,14 +58,15 @@ test "files go by need, by kind, and then from the break outward" (
 fn expect_last_files_lost(pieces: [Piece], papers: [Paper]) {
   section = model_zone(pieces, 0)
   essential = linked_to(section.assets(), papers, pieces.size)
-  wanted = manifest_of(pieces, papers, papers.sum(paper => paper.bytes())).files
+  state = state_from(pieces, papers)
+  wanted = manifest_of(state, papers.sum(paper => paper.bytes())).files
   expect Set.of(file_names(wanted.filter(entry => entry.need == :essential))) == essential
 
   // Each allowance just fits one more file, or just fails to.
   for count in 1..=wanted.size {
     for spare in [-1, 0] {
       allowance = wanted[..count].sum(entry => entry.bytes) + spare
-      got = manifest_of(pieces, papers, allowance)
+      got = manifest_of(state, allowance)
       expect (got.files, got.omitted) == take_in_turn(wanted, allowance)
       expect got.used_bytes == got.files.sum(entry => entry.bytes)
 
@@ -106,7 +99,7 @@ test "the valves without a card are those that no card is linked to" (
   allowance: u8,
 ) {
   pieces = [broken] + others
-  got = manifest_of(pieces, papers, allowance)
+  got = manifest_of(state_from(pieces, papers), allowance)
   expect got.valves_without_card == model_without_card(got.valves, papers, pieces.size)
   for fallback in got.fallbacks {
     expect fallback.valves_without_card == model_without_card(fallback.valves, papers, pieces.size)
@@ -118,7 +111,7 @@ test "the loose ends are the places that just one piece reaches" (
   others: FewPieces,
 ) {
   pieces = [broken] + others
-  got = manifest_of(pieces, [], 0)
+  got = manifest_of(state_from(pieces))
   expect got.loose_ends.map(end => end[..])
     == model_loose_ends(pieces, model_zone(pieces, 0).inside)
   for fallback in got.fallbacks {

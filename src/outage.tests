@@ -1,6 +1,6 @@
 import server/scenarios { anonymous, TestClient }
 import ./models { model_dry }
-import ./samples { network_from, Town }
+import ./samples { Town }
 import ./scenes { hire, ids_at, release, report_break, shut, with_ring }
 
 with scenarios
@@ -53,9 +53,8 @@ test "one shut valve in a ring leaves nobody dry" {
 }
 
 test "the outage agrees with flooding the network" (town: Town) {
-  pieces = town.pieces()
-  got = build(State { network: network_from(pieces), holds: town.holds() })
+  got = build(town.state())
   held = town.held_by(_ => true)
   expect got.shut.map(id => "{id}") == held.keys().sorted()
-  expect got.dry.map(id => "{id}") == model_dry(pieces, Set(), held)
+  expect got.dry.map(id => "{id}") == model_dry(town.pieces(), Set(), held)
 }

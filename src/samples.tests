@@ -2,7 +2,9 @@
 import server/attachments { fake_file }
 import ./archive { Archive, FileKind }
 import ./holds { Holds }
+import ./manifest { Manifest }
 import ./network { Asset, AssetId, AssetKind, Label, Network }
+import ./state { Break, State }
 
 // Each asset is written as its id, its kind and its ends, as in "V1 valve A B". The kind may also
 // be "stuck", for a valve that is.
@@ -86,6 +88,16 @@ pub fn archive_from(papers: [Paper], piece_count: Size) -> Archive {
   built
 }
 
+pub fn state_from(pieces: [Piece], papers: [Paper] = []) -> State {
+  State { network: network_from(pieces), archive: archive_from(papers, pieces.size) }
+}
+
+// The manifest for our crew's break, which is on the first piece.
+pub fn manifest_of(state: State, allowance: Size = 0) -> Manifest {
+  reported = Break { asset: "A0", note: "", reported_at: Moment.epoch() }
+  manifest.build(state, Crew.ours.name, reported, allowance, Moment.epoch())
+}
+
 pub fn id_set(ids: [AssetId]) -> Set<Text> { Set.of(ids.map(id => "{id}")) }
 
 pub type Crew = ours | theirs | others
@@ -112,7 +124,7 @@ pub fn Town.held_by(self, is_counted: fn(Crew) -> Bool) -> Set<Text> {
 }
 
 // Each crew's name is the id of its break.
-pub fn Town.holds(self) -> Holds {
+fn Town.holds(self) -> Holds {
   var built = Holds()
   for crew in Crew.all {
     built.add(crew.name, @held_by(it => it == crew).map(valve => label(valve)))
@@ -120,3 +132,5 @@ pub fn Town.holds(self) -> Holds {
 
   built
 }
+
+pub fn Town.state(self) -> State { State { network: network_from(@pieces()), holds: @holds() } }

@@ -1,10 +1,8 @@
 import server/scenarios { TestClient }
-import ./manifest
 import ./outage
 import ./models { model_dry, model_flood, model_zone }
-import ./samples { network_from, Town }
+import ./samples { manifest_of, Town }
 import ./scenes { ids_at, listed, report_break, save_assets, send_file, shut, with_ring }
-import ./state { Break, State }
 
 with scenarios
 
@@ -97,9 +95,7 @@ test "a pack's warnings agree with flooding the network, and holds don't change 
   town: Town,
 ) {
   pieces = town.pieces()
-  state = State { network: network_from(pieces), holds: town.holds() }
-  reported = Break { asset: "A0", note: "", reported_at: Moment.epoch() }
-  got = manifest.build(state, "ours", reported, 0, Moment.epoch())
+  got = manifest_of(town.state())
   section = model_zone(pieces, 0)
   expect samples.id_set(got.valves.map(valve => valve.id)) == section.boundary
 
@@ -123,9 +119,8 @@ test "a pack's warnings agree with flooding the network, and holds don't change 
 }
 
 test "a crew that shuts its pack's valves dries no main that the pack didn't name" (town: Town) {
-  var state = State { network: network_from(town.pieces()), holds: town.holds() }
-  reported = Break { asset: "A0", note: "", reported_at: Moment.epoch() }
-  got = manifest.build(state, "ours", reported, 0, Moment.epoch())
+  var state = town.state()
+  got = manifest_of(state)
   was_dry = outage.build(state).dry
 
   state.holds.add("ours", got.valves.map(valve => valve.id))
