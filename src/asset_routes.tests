@@ -1,5 +1,7 @@
 import server/scenarios { anonymous, kill, start, wait }
-import ./scenes { card_text, hire, listed, log_in, save_assets, send_file, with_ring, with_server }
+import ./scenes {
+  card_text, hire, listed, log_in, pack_of, save_assets, send_file, with_ring, with_server,
+}
 
 test "an asset outlasts a kill, and keeps its kind" with scenarios {
   with_server(() => {
@@ -85,13 +87,13 @@ test "a valve that's removed and added again has no stuck mark and no files" wit
   with_ring((admin, x) => {
     card = send_file(admin, "v2.txt", "valve_card", ["V2"], card_text).text_at("id")
     expect admin.put("/assets/V2/stuck", "").status() == 204
-    expect listed(admin.get("/breaks/{x}/pack?allowance=0"), "valves") == "V1 V6 V3"
+    expect listed(pack_of(admin, x), "valves") == "V1 V6 V3"
 
     expect admin.delete("/assets/V2").status() == 204
     expect save_assets(admin, ["V2 valve C D"]).status() == 204
     valve = admin.get("/assets/V2")
     expect not valve.contains("stuck_since") and valve.json_at("files") == "[]"
-    expect listed(admin.get("/breaks/{x}/pack?allowance=0"), "valves") == "V1 V2 V6"
+    expect listed(pack_of(admin, x), "valves") == "V1 V2 V6"
     expect admin.get("/files/{card}").json_at("assets") == "[]"
     expect admin.get("/files/{card}/contents").body == card_text
   })

@@ -3,8 +3,8 @@ import tasks
 import server/scenarios { anonymous, kill, start, TestClient, wait }
 import ./samples
 import ./scenes {
-  correct_break, hire, ids_at, listed, log_in, move_break, refusal, release, report_break,
-  save_assets, shut, with_ring, with_server,
+  correct_break, hire, ids_at, listed, log_in, move_break, pack_of, refusal, release, report_break,
+  save_assets, shut, with_break, with_ring, with_server,
 }
 
 with scenarios
@@ -31,7 +31,7 @@ test "a break on a supply has a pack that isn't isolated, until the break is clo
   with_ring((admin, _) => {
     y = report_break(admin, "TANK").text_at("id")
     got = pack_of(admin, y)
-    expect traced(got) == "TANK | V1 V5" and got.json_at("is_isolated") == "false"
+    expect section_and_valves(got) == "TANK | V1 V5" and got.json_at("is_isolated") == "false"
     expect ids_at(got, "goes_dry") == "M1 M2 M3 M4 M5" and got.json_at("fed_valves") == "[]"
 
     expect admin.delete("/breaks/{y}").status() == 204
@@ -42,8 +42,7 @@ test "a break on a supply has a pack that isn't isolated, until the break is clo
 test "a note's limit counts bytes, and not letters" {
   with_ring((admin, _) => {
     for (letters, status) in [(1_000, 201), (1_001, 400)] {
-      report = json.object().put("asset", "M1").put("note", "é".repeat(letters))
-      expect admin.post("/breaks", report.finish()).status() == status
+      expect report_break(admin, "M1", note: "é".repeat(letters)).status() == status
     }
   })
 }
@@ -72,27 +71,22 @@ test "when a break is reported as its asset is removed, only one of them happens
   })
 }
 
-// Runs a scene on the ring in samples.tests, an hour after a crew reported a break on M1 with a
-// note. It's given that crew, and the break's id.
+// Runs a scene on the ring, an hour after its break was reported with a note. It's given a crew,
+// and the break's id.
 fn with_noted_break(scene: fn(TestClient, Str)) {
-  with_server(() => {
-    expect save_assets(log_in("admin"), samples.ring).status() == 204
+  with_break(samples.ring, "M1", note: "Outside no. 12", (_, x) => {
     carl = hire("carl", "crew")
-    id = carl.post("/breaks", `{"asset":"M1","note":"Outside no. 12"}`).text_at("id")
     wait(1h)
-    scene(carl, id)
+    scene(carl, x)
   })
 }
 
-fn pack_of(client: TestClient, id: Str) -> scenarios.Reply {
-  client.get("/breaks/{id}/pack?allowance=0")
+fn section_and_valves(pack: scenarios.Reply) -> Text {
+  "{listed(pack, "section")} | {listed(pack, "valves")}"
 }
 
-// Lists a pack's section, and then its valves.
-fn traced(pack: scenarios.Reply) -> Text { "{listed(pack, "section")} | {listed(pack, "valves")}" }
-
 // Gives the asset and the note of the break in a successful reply.
-fn told(reply: scenarios.Reply) -> Text {
+fn asset_and_note(reply: scenarios.Reply) -> Text {
   expect reply.status() == 200
   "{reply.text_at("asset")} | {reply.text_at("note")}"
 }
@@ -103,13 +97,13 @@ test "a corrected break keeps its id, its time and its place, and is traced from
     (before, cora) = (carl.get("/breaks"), hire("cora", "crew"))
     for _ in 0..2 {
       got = move_break(cora, x, "M2")
-      expect told(got) == "M2 | Outside no. 12" and got.json_at("holds") == "[]"
+      expect asset_and_note(got) == "M2 | Outside no. 12" and got.json_at("holds") == "[]"
       expect got.text_at("id") == x
       expect got.text_at("reported_at") == before.text_at("breaks.0.reported_at")
       expect got.body == carl.get("/breaks").json_at("breaks.0")
     }
 
-    expect traced(pack_of(carl, x)) == "M2 | V2 V3"
+    expect section_and_valves(pack_of(carl, x)) == "M2 | V2 V3"
     after = carl.get("/breaks")
     expect listed(after, "breaks") == "{x} {y}"
     expect after.json_at("breaks.1") == before.json_at("breaks.1")
@@ -118,15 +112,16 @@ test "a corrected break keeps its id, its time and its place, and is traced from
 
 test "a correction keeps the fields that it leaves out, and outlasts a restart" {
   with_noted_break((carl, x) => {
-    expect told(correct_break(carl, x, `{"note":"Outside no. 21"}`)) == "M1 | Outside no. 21"
-    expect told(correct_break(carl, x, `{}`)) == "M1 | Outside no. 21"
-    expect told(correct_break(carl, x, `{"asset":"M5","note":""}`)) == "M5 | "
+    expect asset_and_note(correct_break(carl, x, `{"note":"Outside no. 21"}`))
+      == "M1 | Outside no. 21"
+    expect asset_and_note(correct_break(carl, x, `{}`)) == "M1 | Outside no. 21"
+    expect asset_and_note(correct_break(carl, x, `{"asset":"M5","note":""}`)) == "M5 | "
 
     kill()
     start([])
     breaks = carl.get("/breaks")
     expect listed(breaks, "breaks", "asset") == "M5" and breaks.text_at("breaks.0.note") == ""
-    expect traced(pack_of(carl, x)) == "M5 | V6"
+    expect section_and_valves(pack_of(carl, x)) == "M5 | V6"
   })
 }
 
@@ -206,7 +201,7 @@ test "a valve stays stuck when its break is corrected to a main, until records s
     expect listed(pack_of(carl, y), "section") == "M3 V3 M2"
 
     expect hire("rita", "records").delete("/assets/V3/stuck").status() == 204
-    expect traced(pack_of(carl, y)) == "M3 | V3 V4"
+    expect section_and_valves(pack_of(carl, y)) == "M3 | V3 V4"
   })
 }
 
@@ -247,7 +242,9 @@ test "when two crews correct different fields as a third shuts a valve, all thre
     }))
 
     got = correct_break(admin, x, `{}`)
-    expect statuses == [200, 200, 204] and told(got) == "M2 | new" and ids_at(got, "holds") == "V1"
+    expect statuses == [200, 200, 204]
+      and asset_and_note(got) == "M2 | new"
+      and ids_at(got, "holds") == "V1"
   })
 }
 

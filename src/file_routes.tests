@@ -3,8 +3,8 @@ import server/scenarios {
   anonymous, becomes_true, count_files_containing, power_loss, start, stored_rows, TestClient, wait,
 }
 import ./scenes {
-  card_text, Damage, damage_file, hire, ids_at, log_in, refusal, save_assets, send_file, with_card,
-  with_ring, with_server,
+  card_text, Damage, damage_file, hire, ids_at, log_in, pack_of, refusal, save_assets, send_file,
+  with_card, with_ring, with_server,
 }
 
 with scenarios
@@ -118,7 +118,7 @@ test "an upload can't change a file's kind for an asset that it doesn't name" {
     unknown = send_file(admin, "site.txt", "site_photo", ["M7"], card_text)
     expect refusal(unknown) == "409 unknown_asset" and stored_rows() == before
     expect described(admin.get(card)) == "v1.txt valve_card V1 V2"
-    expect ids_at(admin.get("/breaks/{x}/pack?allowance=0"), "valves_without_card") == "V6"
+    expect ids_at(pack_of(admin, x), "valves_without_card") == "V6"
     expect becomes_true(1m, () => count_files_containing(card_text) == 1)
   })
 }

@@ -1,8 +1,8 @@
 // These scenes start the server while its disk is full.
 import server/scenarios { kill, power_loss, set_disk_fault, start }
 import ./scenes {
-  card_text, hire, ids_at, listed, log_in, path_of, report_break, restart_with_admin, save_assets,
-  shut, with_card, with_ring, with_server,
+  card_text, hire, ids_at, listed, log_in, pack_of, path_of, report_break, restart_with_admin,
+  save_assets, shut, with_card, with_ring, with_server,
 }
 
 with scenarios
@@ -20,7 +20,7 @@ test "after a power cut or a failed save on a full disk, a crew still gets its p
     }
 
     start([])
-    expect listed(carl.get("/breaks/{x}/pack?allowance=100"), "valves") == "V1 V2 V6"
+    expect listed(pack_of(carl, x, allowance: 100), "valves") == "V1 V2 V6"
     expect carl.get("{card}/contents").body == card_text
     outage = carl.get("/outage")
     expect ids_at(outage, "shut") == "V6" and ids_at(outage, "dry") == "M5"
@@ -40,7 +40,7 @@ test "the server starts and sends a broken valve's pack when its disk is full" {
     kill()
     set_disk_fault(:full)
     start([])
-    expect admin.get("/breaks/{id}/pack?allowance=0").status() == 200
+    expect pack_of(admin, id).status() == 200
   })
 }
 
@@ -53,7 +53,7 @@ test "a broken valve that's marked already doesn't keep the server from starting
     power_loss()
     start([])
     expect carl.get("/assets/V3").text_at("stuck_since") == since
-    expect listed(carl.get("/breaks/{y}/pack?allowance=0"), "valves") == "V2 V4"
+    expect listed(pack_of(carl, y), "valves") == "V2 V4"
   })
 }
 

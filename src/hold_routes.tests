@@ -1,6 +1,8 @@
 import tasks
 import server/scenarios { anonymous, kill, power_loss, Reply, start }
-import ./scenes { hire, ids_at, refusal, release, report_break, save_assets, shut, with_ring }
+import ./scenes {
+  hire, ids_at, pack_of, refusal, release, report_break, save_assets, shut, with_ring,
+}
 
 with scenarios
 
@@ -23,7 +25,7 @@ test "a break holds what its crew shuts, wherever the break or the valve is show
     expect carl.get("/assets/M1").json_at("held_by") == "[]"
     expect ids_at(carl.get("/assets"), "assets.10.held_by") == y  // That one is V4.
 
-    pack = carl.get("/breaks/{x}/pack?allowance=0")
+    pack = pack_of(carl, x)
     expect ids_at(pack, "reported.holds") == "V1 V2 V6" and ids_at(pack, "valves.0.held_by") == x
   })
 }
@@ -100,7 +102,7 @@ test "when a valve is shut as it's removed or its break is closed, only one of t
 }
 
 // Lists the valves to open, and then those to leave shut.
-fn told(reply: Reply) -> Text { "{ids_at(reply, "open")} | {ids_at(reply, "leave_shut")}" }
+fn instructions(reply: Reply) -> Text { "{ids_at(reply, "open")} | {ids_at(reply, "leave_shut")}" }
 
 test "a crew is told to leave a valve shut until its last holder releases it" {
   with_ring((admin, x) => {
@@ -109,14 +111,14 @@ test "a crew is told to leave a valve shut until its last holder releases it" {
     _ = shut(admin, y, ["V2", "V3"])
     carl = hire("carl", "crew")
     for _ in 0..2 {
-      expect told(release(carl, x, ["V6", "V2", "V1", "V1"])) == "V1 V6 | V2"
+      expect instructions(release(carl, x, ["V6", "V2", "V1", "V1"])) == "V1 V6 | V2"
     }
 
-    expect told(release(carl, x, ["V3", "V4"])) == "V4 | V3"
+    expect instructions(release(carl, x, ["V3", "V4"])) == "V4 | V3"
 
     power_loss()
     start([])
-    expect told(release(carl, y, ["V2", "V3"])) == "V2 V3 | "
+    expect instructions(release(carl, y, ["V2", "V3"])) == "V2 V3 | "
     expect release(carl, y, []).body == `{"open":[],"leave_shut":[],"not_held":[]}`
   })
 }
@@ -139,20 +141,20 @@ test "a release that's repeated under its key ends no new hold, and opens no hel
     y = report_break(admin, "M2").text_at("id")
     _ = shut(admin, x, ["V2"])
     keyed = admin.with_header("idempotency-key", "k")
-    for _ in 0..2 { expect told(release(keyed, x, ["V2"])) == "V2 | " }
+    for _ in 0..2 { expect instructions(release(keyed, x, ["V2"])) == "V2 | " }
 
     holder = each(x, y)
     _ = shut(admin, holder, ["V2"])
-    expect told(release(keyed, x, ["V2"])) == " | V2"
+    expect instructions(release(keyed, x, ["V2"])) == " | V2"
     expect ids_at(admin.get("/assets/V2"), "held_by") == holder
 
     _ = release(admin, holder, ["V2"])
-    expect told(release(keyed, x, ["V2"])) == "V2 | "
+    expect instructions(release(keyed, x, ["V2"])) == "V2 | "
   })
 }
 
 // The same, and then those that the break didn't hold.
-fn warned(reply: Reply) -> Text { "{told(reply)} | {ids_at(reply, "not_held")}" }
+fn warned(reply: Reply) -> Text { "{instructions(reply)} | {ids_at(reply, "not_held")}" }
 
 test "a release names the valves that its break didn't hold, whether or not another does" {
   with_ring((admin, x) => {
@@ -183,7 +185,7 @@ test "when three crews release a valve at once, just one is told to open it" {
     holders = [x, report_break(admin, "M2").text_at("id"), report_break(admin, "M3").text_at("id")]
     for holder in holders { _ = shut(admin, holder, ["V2"]) }
     replies = simulate(only: [], () => tasks.map_index(3, i => release(admin, holders[i], ["V2"])))
-    expect replies.map(reply => told(reply)).sorted() == [" | V2", " | V2", "V2 | "]
+    expect replies.map(reply => instructions(reply)).sorted() == [" | V2", " | V2", "V2 | "]
   })
 }
 

@@ -5,7 +5,7 @@ import server/request_search
 import server/scenarios { anonymous }
 import server/two_worlds
 import ./scenes {
-  correct_break, hire, log_in, report_break, save_assets, send_file, shut, with_server,
+  correct_break, hire, log_in, pack_of, report_break, save_assets, send_file, shut, with_server,
 }
 
 // Everyone works for one utility, so this sets up a depot's people and their street.
@@ -29,7 +29,7 @@ fn set_up_depot(name: Str) -> Customer {
   reported = report_break(crew, pipe).text_at("id")
   _ = shut(crew, reported, [gate])
   _ = correct_break(crew, reported, json.object().put("asset", pipe).put("note", name).finish())
-  _ = crew.get("/breaks/{reported}/pack?allowance=20")
+  _ = pack_of(crew, reported, allowance: 20)
   _ = report_break(crew, pipe)  // This one holds nothing, so it can be closed.
 
   Customer {

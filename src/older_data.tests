@@ -11,7 +11,7 @@ import ./main
 import ./network { Network }
 import ./roles { Role }
 import ./samples { network_of, street }
-import ./scenes { listed, log_in, path_of, release, restart_with_admin, shut, try_login }
+import ./scenes { listed, log_in, pack_of, path_of, release, restart_with_admin, shut, try_login }
 import ./state { Break, BreakIndexes }
 
 with scenarios
@@ -115,7 +115,7 @@ test "a broken valve that older data left unmarked doesn't end the trace" {
     expect stored_rows("breaks").size == 2 and stored_rows("network.stuck_since").is_empty()
 
     upgrade()
-    got = log_in("admin").get("/breaks/first/pack?allowance=0")
+    got = pack_of(log_in("admin"), "first")
     expect listed(got, "section") == "M1 V1 TANK" and listed(got, "valves") == "V2"
     expect got.json_at("is_isolated") == "false"
   })

@@ -3,7 +3,8 @@ import tasks
 import server/scenarios { TestClient }
 import ./samples
 import ./scenes {
-  card_text, hire, listed, log_in, report_break, save_assets, send_file, with_ring, with_server,
+  card_text, hire, listed, log_in, pack_of, report_break, save_assets, send_file, with_ring,
+  with_server,
 }
 
 with scenarios
@@ -65,7 +66,7 @@ test "a pack has both of two files that share a name" {
   with_ring((admin, x) => {
     one = send_file(admin, "card.txt", "valve_card", ["V1"], card_text).text_at("id")
     other = send_file(admin, "card.txt", "valve_card", ["V2"], "9 turns").text_at("id")
-    got = admin.get("/breaks/{x}/pack?allowance=1000")
+    got = pack_of(admin, x, allowance: 1_000)
     expect listed(got, "files", "name") == "card.txt card.txt"
     expect listed(got, "files") == "{one} {other}" and one != other
     expect got.int_at("used_bytes") == 25 and got.json_at("valves_without_card") == `["V6"]`
@@ -111,7 +112,7 @@ test "a pack needs an open break and an allowance" {
       expect admin.get("{path}{query}").status() == 400
     }
 
-    expect admin.get("/breaks/unknown/pack?allowance=1").status() == 404
+    expect pack_of(admin, "unknown", allowance: 1).status() == 404
   })
 }
 

@@ -61,8 +61,14 @@ pub fn send_file(client: TestClient, name: Str, kind: Str, assets: [Str], conten
   client.call_with_bytes("POST", "/files?name={name}&kind={kind}{links}", contents)
 }
 
-pub fn report_break(client: TestClient, asset: Str) -> Reply {
-  client.post("/breaks", json.object().put("asset", asset).finish())
+pub fn report_break(client: TestClient, asset: Str, note: Str? = none) -> Reply {
+  var report = json.object().put("asset", asset)
+  if note is some(text) { report = report.put("note", text) }
+  client.post("/breaks", report.finish())
+}
+
+pub fn pack_of(client: TestClient, id: Str, allowance: Size = 0) -> Reply {
+  client.get("/breaks/{id}/pack?allowance={allowance}")
 }
 
 pub fn correct_break(client: TestClient, id: Str, correction: Str) -> Reply {
@@ -83,14 +89,17 @@ pub fn release(client: TestClient, holder: Str, valves: [Str]) -> Reply {
   client.post("/breaks/{holder}/release", json.object().put("valves", valves).finish())
 }
 
-// Runs a scene on the ring in samples.tests. It's given the admin, and the id of a break on M1.
-pub fn with_ring(scene: fn(TestClient, Str)) {
+// Runs a scene on a network that has one break. It's given the admin, and the break's id.
+pub fn with_break(assets: [Str], broken: Str, note: Str? = none, scene: fn(TestClient, Str)) {
   with_server(() => {
     admin = log_in("admin")
-    expect save_assets(admin, samples.ring).status() == 204
-    scene(admin, report_break(admin, "M1").text_at("id"))
+    expect save_assets(admin, assets).status() == 204
+    scene(admin, report_break(admin, broken, note).text_at("id"))
   })
 }
+
+// The same, on the ring in samples.tests with a break on M1.
+pub fn with_ring(scene: fn(TestClient, Str)) { with_break(samples.ring, "M1", scene) }
 
 pub const card_text = "12 turns clockwise"
 

@@ -2,13 +2,9 @@ import server/scenarios { TestClient }
 import ./outage
 import ./models { model_dry, model_flood, model_zone }
 import ./samples { manifest_of, Town }
-import ./scenes { ids_at, listed, report_break, save_assets, send_file, shut, with_ring }
+import ./scenes { ids_at, listed, pack_of, report_break, save_assets, send_file, shut, with_ring }
 
 with scenarios
-
-fn pack_of(client: TestClient, id: Str) -> scenarios.Reply {
-  client.get("/breaks/{id}/pack?allowance=100")
-}
 
 // Lists the pack's valves, then the mains that go dry, and then the valves that are still fed.
 fn warnings(client: TestClient, id: Str) -> Text {
@@ -84,7 +80,7 @@ test "a main that goes dry adds no files, and a fallback has neither list" {
   with_ring((admin, x) => {
     _ = shut(admin, x, ["V4"])
     _ = send_file(admin, "plan", "pipe_drawing", ["M3"], "a plan")
-    got = pack_of(admin, x)
+    got = pack_of(admin, x, allowance: 100)
     expect ids_at(got, "goes_dry") == "M2 M3 M5"
     expect got.json_at("files") == "[]" and got.json_at("omitted") == "[]"
     expect not got.json_at("fallbacks").contains(each("goes_dry", "fed_valves"))

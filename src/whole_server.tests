@@ -9,8 +9,8 @@ import ./network { Asset, AssetKind }
 import ./outage { Outage }
 import ./samples { label, Place }
 import ./scenes {
-  correct_break, Damage, damage_file, ids_at, listed, log_in, refusal, release, report_break,
-  save_assets, send_file, shut, with_server,
+  correct_break, Damage, damage_file, ids_at, listed, log_in, pack_of, refusal, release,
+  report_break, save_assets, send_file, shut, with_server,
 }
 import ./state { Break, Note, State }
 import ./views
@@ -287,7 +287,7 @@ fn Model.check_packs(self, client: TestClient, allowance: Size) {
   expect json.decode<Outage>(client.get("/outage").body) == outage.build(records)
   expect listed(client.get("/breaks"), "breaks") == @breaks.map(open => open.id).join(" ")
   for OpenBreak { id, on, note, reported_at } in @breaks {
-    got = json.decode<Manifest>(client.get("/breaks/{id}/pack?allowance={allowance}").body)
+    got = json.decode<Manifest>(pack_of(client, id, allowance).body)
     reported = Break { asset: label(on.name), note, reported_at }
     expect got == manifest.build(records, id, reported, allowance, got.built_at)
     expect got.reported.holds.join(" ") == joined(valve => @holds.has((id, valve)))
