@@ -8,7 +8,7 @@ import ./scenes {
   correct_break, hire, log_in, pack_of, report_break, save_assets, send_file, shut, with_server,
 }
 
-// Everyone works for one utility, so this sets up a depot's people and their street.
+// Everyone works for one utility, so this sets up a depot's people and their network.
 fn set_up_depot(name: Str) -> Customer {
   admin = log_in("admin")
   (clerk, crew) = (hire("{name}-clerk", "records"), hire("{name}-crew", "crew"))

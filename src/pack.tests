@@ -6,14 +6,14 @@ fn names(archive: Archive, files: Files) -> List<Text> {
 }
 
 // M1 is broken. V1 and V2 shut it off, V3 backs up V2, and V4 is two failures away.
-fn street() -> Network {
+fn four_valves() -> Network {
   network_of([
     "V1 valve S A", "M1 main A B", "V2 valve B C", "M2 main C D", "V3 valve D E", "M3 main E F",
     "V4 valve F G",
   ])
 }
 
-fn street_files() -> Archive {
+fn four_valves_files() -> Archive {
   var archive = Archive()
   add_file(edit archive, "photo", :site_photo, 50, ["M1"])
   add_file(edit archive, "plan", :pipe_drawing, 100, ["M1", "V1", "V2", "M2", "M3"])
@@ -26,8 +26,8 @@ fn street_files() -> Archive {
 
 // Lists the essential files that are included, and then the fallback files.
 fn packed(allowance: Size) -> Text {
-  archive = street_files()
-  pack = build(street(), archive, "M1", allowance)
+  archive = four_valves_files()
+  pack = build(four_valves(), archive, "M1", allowance)
   essential = names(archive, pack.essential_files.included).join(" ")
   fallback = names(archive, pack.fallback_files.included).join(" ")
   "{if pack.is_complete() { "complete" } else { "incomplete" }}: {essential} | {fallback}"
@@ -43,7 +43,7 @@ test "essential files go in first, and a shared one takes space once" {
 }
 
 test "a broken valve is traced past on both sides" {
-  pack = build(street(), street_files(), "V2", 0)
+  pack = build(four_valves(), four_valves_files(), "V2", 0)
   expect pack.section.boundary == ["V1", "V3"]
 }
 

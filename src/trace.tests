@@ -8,13 +8,13 @@ fn traced(assets: [Str]) -> Text {
 }
 
 test "the trace follows every branch to its first working valve" {
-  street = ["M1 main A B", "M2 main B C", "V1 valve A X", "V2 valve C Y", "M3 main Y Z"]
-  expect traced(street) == "M1 M2 | V1 V2"
+  branching = ["M1 main A B", "M2 main B C", "V1 valve A X", "V2 valve C Y", "M3 main Y Z"]
+  expect traced(branching) == "M1 M2 | V1 V2"
 }
 
 test "the trace goes past any number of stuck valves" {
-  street = ["M1 main A B", "V1 stuck B C", "V2 stuck D C", "M2 main D E", "V3 valve E F"]
-  expect traced(street) == "M1 V1 V2 M2 | V3"
+  stuck_twice = ["M1 main A B", "V1 stuck B C", "V2 stuck D C", "M2 main D E", "V3 valve E F"]
+  expect traced(stuck_twice) == "M1 V1 V2 M2 | V3"
 }
 
 test "a valve that has a way around it isn't one to close" {

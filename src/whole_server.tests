@@ -311,8 +311,8 @@ fn Model.check_files(self, client: TestClient) {
   }
 }
 
-// Each run begins with a street that has files and a break, so that its actions have an effect.
-const street: List<Action> = [
+// Each run begins with a network that has files and a break, so that its actions have an effect.
+const first_records: List<Action> = [
   :save(:b1, :supply, :a, :a),
   :save(:a1, :valve, :a, :b),
   :save(:a, :main, :b, :c),
@@ -325,7 +325,7 @@ const street: List<Action> = [
   :report(:a),
 ]
 
-// A second break shares a valve with the first. Runs without it can remove more of the street.
+// A second break shares a valve with the first. Runs without it can remove more of the network.
 const second_crew: List<Action> = [:report(:b), :shut(:oldest, [:a1, :a10]), :shut(:newest, [:a10])]
 
 type Allowance = Int where 0 <= it <= 70
@@ -339,7 +339,7 @@ test "the server's packs follow a plain model of its records" (
   with_server(() => {
     admin = log_in("admin")
     var model = Model {}
-    for action in street { model.take_action(admin, action) }
+    for action in first_records { model.take_action(admin, action) }
     if has_second_crew {
       for action in second_crew { model.take_action(admin, action) }
     }
@@ -362,7 +362,7 @@ test "files that are uploaded again follow the plain model" (uploads: Uploads) w
   with_server(() => {
     admin = log_in("admin")
     var model = Model {}
-    for action in street { model.take_action(admin, action) }
+    for action in first_records { model.take_action(admin, action) }
     for Upload { sheet, damage, kind, names } in uploads {
       if damage is some(how) { model.take_action(admin, :damage(sheet, how)) }
       model.take_action(admin, :upload(sheet, kind, names))
@@ -383,7 +383,7 @@ test "releases and their repeats follow the plain model" (turns: Turns) with sce
   with_server(() => {
     admin = log_in("admin")
     var model = Model {}
-    for action in street + second_crew { model.take_action(admin, action) }
+    for action in first_records + second_crew { model.take_action(admin, action) }
     for Turn { holder, shuts, repeats, releases } in turns {
       model.take_action(admin, :shut(holder, shuts.filter(name => model.is_valve(name))))
       if repeats { model.take_action(admin, :repeat_last_release) }
