@@ -38,7 +38,9 @@ table Remark | note: Note {
   south      | "South verge"
 }
 
-type Holder = oldest | newest
+// Which of the open breaks an action is for.
+type Choice = oldest | newest
+
 type Names = List<Name> where it.size <= 2
 
 // How the server stops while its disk is full.
@@ -55,10 +57,10 @@ type Action =
   | remove_file(Sheet)
   | damage(Sheet, Damage)
   | report(Name)
-  | correct(Holder, Name?, Remark?)
+  | correct(Choice, Name?, Remark?)
   | close_oldest
-  | shut(Holder, Names)
-  | release(Holder, Names)
+  | shut(Choice, Names)
+  | release(Choice, Names)
   | repeat_last_release
   | crash
   | restart_on_full_disk(Stop, after_failed_save: Bool)
@@ -80,27 +82,228 @@ data Model {
   releases: List<Release> = [],
 }
 
-// Checks that the server accepted a request just if it should have, and returns whether it did.
-fn was_accepted(reply: Reply, is_valid: Bool) -> Bool {
-  expect if is_valid {
-    reply.status() is 200 | 201 | 204
-  } else {
-    reply.status() is 400 | 404 | 409
+// Each name is the `error` in the reply.
+table Refusal   | status: Int {
+  bad_request   | 400
+  not_found     | 404
+  kind_changed  | 409
+  not_a_valve   | 409
+  open_break    | 409
+  other_kind    | 409
+  still_held    | 409
+  stuck_valve   | 409
+  unknown_asset | 409
+}
+
+// Returns the first of these refusals whose condition is true.
+fn first_of(refusals: [(Bool, Refusal)]) -> Refusal? { refusals.first_where(it => it.0)?.1 }
+
+// Checks that the reply is the model's refusal, or has this status if the model has none. Returns
+// whether the request was accepted.
+fn was_accepted(reply: Reply, status: Int, refused: Refusal?) -> Bool {
+  if refused is some(expected) {
+    expect refusal(reply) == "{expected.status} {expected.name}"
+    return false
   }
 
-  is_valid
+  expect reply.status() == status
+  true
 }
 
 fn Model.is_valve(self, name: Name) -> Bool { @assets.get(name) is some((:valve, _)) }
 
 fn Model.has_break_on(self, name: Name) -> Bool { @breaks.any(open => open.on == name) }
 
-fn Model.id_of(self, holder: Holder) -> Text? {
-  (try if holder == :oldest { @breaks.first() } else { @breaks.last() }).id
+// Returns the break's position in `breaks`, or none if no break is open.
+fn Model.position_of(self, chosen: Choice) -> Int? {
+  if @breaks.is_empty() { return none }
+  if chosen == :oldest { 0 } else { @breaks.size - 1 }
 }
+
+fn Model.is_held(self, name: Name) -> Bool { @holds.any(hold => hold.1 == name) }
 
 fn Model.holders_of(self, name: Name) -> List<Text> {
   @holds.filter(hold => hold.1 == name).map(hold => hold.0).sorted()
+}
+
+// Takes the action on the server and on the model. Each method for a request sends it, says when
+// it's refused, and then changes the model if it was accepted.
+fn Model.take_action(edit self, client: TestClient, action: Action) {
+  match action {
+    :save(name, kind, from, to) => @save(client, name, kind, from, to)
+    :remove(name) => @remove(client, name)
+    :mark_stuck(name) => @mark_stuck(client, name)
+    :mark_repaired(name) => @mark_repaired(client, name)
+    :upload(sheet, kind, names) => @upload(client, sheet, kind, names)
+    :link(name, sheet) => @link(client, name, sheet)
+    :unlink(name, sheet) => @unlink(client, name, sheet)
+    :remove_file(sheet) => @remove_file(client, sheet)
+    :damage(sheet, damage) => @damage(sheet, damage)
+    :report(name) => @report(client, name)
+    :correct(chosen, to, remark) => @correct(client, chosen, to, remark)
+    :close_oldest => @close_oldest(client)
+    :shut(chosen, names) => @shut(client, chosen, names)
+    :release(chosen, names) => @release(client, chosen, names)
+    :repeat_last_release => @repeat_last_release(client)
+    :crash => crash()
+    :restart_on_full_disk(stop, after_failed_save) =>
+      @restart_on_full_disk(client, stop, after_failed_save)
+  }
+}
+
+fn Model.save(edit self, client: TestClient, name: Name, kind: AssetKind, from: Place, to: Place) {
+  ends: List<Place> = if kind == :supply { [from] } else { [from, to] }
+  reply = save_assets(client, ["{name.name} {kind.name} {ends.map(end => end.name).join(" ")}"])
+  refused = first_of([
+    (kind != :supply and from == to, :bad_request),
+    (@assets.get(name) is some((saved, _)) and saved != kind, :kind_changed),
+  ])
+
+  if was_accepted(reply, 204, refused) { @assets[name] = (kind, ends) }
+}
+
+fn Model.remove(edit self, client: TestClient, name: Name) {
+  reply = client.delete("/assets/{name.name}")
+  refused = first_of([
+    (not @assets.has(name), :not_found),
+    (@has_break_on(name), :open_break),
+    (@is_held(name), :still_held),
+  ])
+
+  if was_accepted(reply, 204, refused) {
+    _ = @assets.swap_remove(name)
+    _ = @stuck.swap_remove(name)
+    @links.retain(link => link.0 != name)
+  }
+}
+
+fn Model.mark_stuck(edit self, client: TestClient, name: Name) {
+  reply = client.put("/assets/{name.name}/stuck", "")
+  refused = first_of([(not @assets.has(name), :not_found), (not @is_valve(name), :not_a_valve)])
+  if was_accepted(reply, 204, refused) { @stuck.add(name) }
+}
+
+fn Model.mark_repaired(edit self, client: TestClient, name: Name) {
+  reply = client.delete("/assets/{name.name}/stuck")
+  refused = first_of([
+    (not @assets.has(name), :not_found),
+    (@is_valve(name) and @has_break_on(name), :open_break),
+  ])
+
+  if was_accepted(reply, 204, refused) { _ = @stuck.swap_remove(name) }
+}
+
+fn Model.upload(edit self, client: TestClient, sheet: Sheet, kind: FileKind, names: Names) {
+  reply = send_file(client, sheet.name, kind.name, names.map(name => name.name), sheet.contents())
+  leaves_one_out = @links.any(link => link.1 == sheet and not names.has(link.0))
+  refused = first_of([
+    (names.any(name => not @assets.has(name)), :unknown_asset),
+    (leaves_one_out and @files.get(sheet) != kind, :other_kind),
+  ])
+
+  if was_accepted(reply, if @files.has(sheet) { 200 } else { 201 }, refused) {
+    @files[sheet] = kind
+    _ = @damaged.swap_remove(sheet)
+    for name in names { @links.add((name, sheet)) }
+  }
+}
+
+fn Model.link(edit self, client: TestClient, name: Name, sheet: Sheet) {
+  reply = client.put("/assets/{name.name}/files/{sheet.id()}", "")
+  refused = first_of([(not @assets.has(name) or not @files.has(sheet), :not_found)])
+  if was_accepted(reply, 204, refused) { @links.add((name, sheet)) }
+}
+
+fn Model.unlink(edit self, client: TestClient, name: Name, sheet: Sheet) {
+  reply = client.delete("/assets/{name.name}/files/{sheet.id()}")
+  refused = first_of([(not @links.has((name, sheet)), :not_found)])
+  if was_accepted(reply, 204, refused) { _ = @links.swap_remove((name, sheet)) }
+}
+
+fn Model.remove_file(edit self, client: TestClient, sheet: Sheet) {
+  reply = client.delete("/files/{sheet.id()}")
+  refused = first_of([(not @files.has(sheet), :not_found)])
+  if was_accepted(reply, 204, refused) {
+    _ = @files.swap_remove(sheet)
+    @links.retain(link => link.1 != sheet)
+  }
+}
+
+fn Model.damage(edit self, sheet: Sheet, damage: Damage) {
+  if not @files.has(sheet) { return }
+  damage_file(sheet.id(), damage)
+  @damaged.add(sheet)
+}
+
+fn Model.report(edit self, client: TestClient, name: Name) {
+  reply = report_break(client, name.name)
+  refused = first_of([(not @assets.has(name), :unknown_asset)])
+  if was_accepted(reply, 201, refused) {
+    shown = json.decode<views.BreakView>(reply.body)
+    @breaks.push(OpenBreak { id: shown.id, on: name, note: "", reported_at: shown.reported_at })
+    if @is_valve(name) { @stuck.add(name) }
+  }
+}
+
+fn Model.correct(edit self, client: TestClient, chosen: Choice, to: Name?, remark: Remark?) {
+  at = @position_of(chosen) else return
+  var sent = json.object()
+  if to is some(name) { sent = sent.put("asset", name.name) }
+  if remark is some(new) { sent = sent.put("note", new.note) }
+  reply = correct_break(client, @breaks[at].id, sent.finish())
+  refused = first_of([(to is some(name) and not @assets.has(name), :unknown_asset)])
+  if was_accepted(reply, 200, refused) {
+    if remark is some(new) { @breaks[at].note = new.note }
+    if to is some(name) {
+      @breaks[at].on = name
+      if @is_valve(name) { @stuck.add(name) }
+    }
+
+    expect reply.body == client.get("/breaks").json_at("breaks.{at}")
+  }
+}
+
+fn Model.close_oldest(edit self, client: TestClient) {
+  at = @position_of(:oldest) else return
+  id = @breaks[at].id
+  reply = client.delete("/breaks/{id}")
+  refused = first_of([(@holds.any(hold => hold.0 == id), :still_held)])
+  if was_accepted(reply, 204, refused) { _ = @breaks.remove(at) }
+}
+
+fn Model.shut(edit self, client: TestClient, chosen: Choice, names: Names) {
+  id = @breaks[@position_of(chosen) else return].id
+  reply = shut(client, id, names.map(name => name.name))
+  refused = first_of(names.flat_map(name => [
+    (not @assets.has(name), Refusal.unknown_asset),
+    (not @is_valve(name), :not_a_valve),
+    (@stuck.has(name) and not @holds.has((id, name)), :stuck_valve),
+  ]))
+
+  if was_accepted(reply, 204, refused) {
+    for name in names { @holds.add((id, name)) }
+  }
+}
+
+fn Model.release(edit self, client: TestClient, chosen: Choice, names: Names) {
+  id = @breaks[@position_of(chosen) else return].id
+  not_held = joined(name => names.has(name) and not @holds.has((id, name)))
+  sent = Release { key: "{@releases.size}", holder: id, names, not_held }
+  reply = sent.send(client)
+  refused = first_of(names.flat_map(name => [
+    (not @assets.has(name), Refusal.unknown_asset),
+    (not @is_valve(name), :not_a_valve),
+  ]))
+
+  if was_accepted(reply, 200, refused) {
+    @holds.retain(hold => hold.0 != id or not names.has(hold.1))
+    @check_release(sent, reply)
+    @releases.push(sent)
+  }
+}
+
+fn Model.repeat_last_release(self, client: TestClient) {
+  if @releases.last() is some(sent) { @check_release(sent, sent.send(client)) }
 }
 
 fn Release.send(self, client: TestClient) -> Reply {
@@ -109,149 +312,32 @@ fn Release.send(self, client: TestClient) -> Reply {
 
 // The warning is from when the release was first sent, and the other two lists are from now.
 fn Model.check_release(self, sent: Release, reply: Reply) {
-  expect ids_at(reply, "open")
-    == joined(name => sent.names.has(name) and @holders_of(name).is_empty())
-  expect ids_at(reply, "leave_shut")
-    == joined(name => sent.names.has(name) and not @holders_of(name).is_empty())
+  expect ids_at(reply, "open") == joined(name => sent.names.has(name) and not @is_held(name))
+  expect ids_at(reply, "leave_shut") == joined(name => sent.names.has(name) and @is_held(name))
   expect ids_at(reply, "not_held") == sent.not_held
 }
 
-// Takes the action on the server and on the model.
-fn Model.take_action(edit self, client: TestClient, action: Action) {
-  match action {
-    :save(name, kind, from, to) => {
-      ends: List<Place> = if kind == :supply { [from] } else { [from, to] }
-      reply = save_assets(client, ["{name.name} {kind.name} {ends.map(end => end.name).join(" ")}"])
-      keeps_kind = if @assets.get(name) is some((saved, _)) { saved == kind } else { true }
-      if was_accepted(reply, keeps_kind and (kind == :supply or from != to)) {
-        @assets[name] = (kind, ends)
-      }
-    }
-    :remove(name) => {
-      is_free = @assets.has(name) and not @has_break_on(name) and @holders_of(name).is_empty()
-      if was_accepted(client.delete("/assets/{name.name}"), is_free) {
-        _ = @assets.swap_remove(name)
-        _ = @stuck.swap_remove(name)
-        @links.retain(link => link.0 != name)
-      }
-    }
-    :mark_stuck(name) => {
-      reply = client.put("/assets/{name.name}/stuck", "")
-      if was_accepted(reply, @is_valve(name)) { @stuck.add(name) }
-    }
-    :mark_repaired(name) => {
-      reply = client.delete("/assets/{name.name}/stuck")
-      is_broken = @is_valve(name) and @has_break_on(name)
-      if was_accepted(reply, @assets.has(name) and not is_broken) { _ = @stuck.swap_remove(name) }
-    }
-    :upload(sheet, kind, names) => {
-      reply =
-        send_file(client, sheet.name, kind.name, names.map(name => name.name), sheet.contents())
-      are_known = names.all(name => @assets.has(name))
-      leaves_one_out = @links.any(link => link.1 == sheet and not names.has(link.0))
-      if not are_known {
-        expect refusal(reply) == "409 unknown_asset"
-      } else if leaves_one_out and @files.get(sheet) != kind {
-        expect refusal(reply) == "409 other_kind"
-      } else {
-        expect reply.status() == if @files.has(sheet) { 200 } else { 201 }
-        @files[sheet] = kind
-        _ = @damaged.swap_remove(sheet)
-        for name in names { @links.add((name, sheet)) }
-      }
-    }
-    :link(name, sheet) => {
-      reply = client.put("/assets/{name.name}/files/{sheet.id()}", "")
-      if was_accepted(reply, @assets.has(name) and @files.has(sheet)) { @links.add((name, sheet)) }
-    }
-    :unlink(name, sheet) => {
-      reply = client.delete("/assets/{name.name}/files/{sheet.id()}")
-      if was_accepted(reply, @links.has((name, sheet))) { _ = @links.swap_remove((name, sheet)) }
-    }
-    :remove_file(sheet) => if was_accepted(
-      client.delete("/files/{sheet.id()}"),
-      @files.has(sheet),
-    ) {
-      _ = @files.swap_remove(sheet)
-      @links.retain(link => link.1 != sheet)
-    }
-    :damage(sheet, damage) => if @files.has(sheet) {
-      damage_file(sheet.id(), damage)
-      @damaged.add(sheet)
-    }
-    :report(name) => {
-      reply = report_break(client, name.name)
-      if was_accepted(reply, @assets.has(name)) {
-        shown = json.decode<views.BreakView>(reply.body)
-        @breaks.push(OpenBreak { id: shown.id, on: name, note: "", reported_at: shown.reported_at })
-        if @is_valve(name) { @stuck.add(name) }
-      }
-    }
-    :correct(holder, to, remark) => if @id_of(holder) is some(id) {
-      var sent = json.object()
-      if to is some(name) { sent = sent.put("asset", name.name) }
-      if remark is some(new) { sent = sent.put("note", new.note) }
-      reply = correct_break(client, id, sent.finish())
-      if was_accepted(reply, to.map(name => @assets.has(name)) else true) {
-        at = if holder == :oldest { 0 } else { @breaks.size - 1 }
-        if remark is some(new) { @breaks[at].note = new.note }
-        if to is some(name) {
-          @breaks[at].on = name
-          if @is_valve(name) { @stuck.add(name) }
-        }
+fn crash() {
+  kill()
+  start([])
+}
 
-        expect reply.body == client.get("/breaks").json_at("breaks.{at}")
-      }
-    }
-    :close_oldest => if @id_of(:oldest) is some(id) {
-      is_holder = @holds.any(hold => hold.0 == id)
-      expect client.delete("/breaks/{id}").status() == if is_holder { 409 } else { 204 }
-      if not is_holder { _ = @breaks.remove(0) }
-    }
-    :shut(holder, names) => if @id_of(holder) is some(id) {
-      can_shut = names.all(name => {
-        @holds.has((id, name)) or (@is_valve(name) and not @stuck.has(name))
-      })
-
-      if was_accepted(shut(client, id, names.map(name => name.name)), can_shut) {
-        for name in names { @holds.add((id, name)) }
-      }
-    }
-    :release(holder, names) => if @id_of(holder) is some(id) {
-      not_held = joined(name => names.has(name) and not @holds.has((id, name)))
-      sent = Release { key: "{@releases.size}", holder: id, names, not_held }
-      reply = sent.send(client)
-      if was_accepted(reply, names.all(name => @is_valve(name))) {
-        @holds.retain(hold => hold.0 != id or not names.has(hold.1))
-        @check_release(sent, reply)
-        @releases.push(sent)
-      }
-    }
-    :repeat_last_release => if @releases.last() is some(sent) {
-      @check_release(sent, sent.send(client))
-    }
-    :crash => {
-      kill()
-      start([])
-    }
-    :restart_on_full_disk(stop, after_failed_save) => {
-      set_disk_fault(:full, optional: true)
-      if after_failed_save { expect save_assets(client, ["new main a b"]).status() == 507 }
-      match stop {
-        :sigterm => send_sigterm()
-        :kill => kill()
-        :power_loss => power_loss()
-      }
-
-      start([])
-      expect save_assets(client, ["new main a b"]).status() == 507
-      @check_packs(client, allowance: 70)
-      @check_files(client)
-
-      set_disk_fault(:ok)
-      start([])
-    }
+fn Model.restart_on_full_disk(self, client: TestClient, stop: Stop, after_failed_save: Bool) {
+  set_disk_fault(:full, optional: true)
+  if after_failed_save { expect save_assets(client, ["new main a b"]).status() == 507 }
+  match stop {
+    :sigterm => send_sigterm()
+    :kill => kill()
+    :power_loss => power_loss()
   }
+
+  start([])
+  expect save_assets(client, ["new main a b"]).status() == 507
+  @check_packs(client, allowance: 70)
+  @check_files(client)
+
+  set_disk_fault(:ok)
+  start([])
 }
 
 // Checks the server's list of assets against the model, and returns new tables that hold the same.
@@ -374,7 +460,7 @@ test "files that are uploaded again follow the plain model" (uploads: Uploads) w
 
 // A crew shuts some valves and releases others, and the last release may be repeated in between.
 // Most releases in runs of any actions name something that isn't a valve.
-data Turn { holder: Holder, shuts: Names, repeats: Bool, releases: Names }
+data Turn { chosen: Choice, shuts: Names, repeats: Bool, releases: Names }
 
 type Turns = List<Turn> where it.size <= 12
 
@@ -384,10 +470,10 @@ test "releases and their repeats follow the plain model" (turns: Turns) with sce
     admin = log_in("admin")
     var model = Model {}
     for action in first_records + second_crew { model.take_action(admin, action) }
-    for Turn { holder, shuts, repeats, releases } in turns {
-      model.take_action(admin, :shut(holder, shuts.filter(name => model.is_valve(name))))
+    for Turn { chosen, shuts, repeats, releases } in turns {
+      model.take_action(admin, :shut(chosen, shuts.filter(name => model.is_valve(name))))
       if repeats { model.take_action(admin, :repeat_last_release) }
-      model.take_action(admin, :release(holder, releases.filter(name => model.is_valve(name))))
+      model.take_action(admin, :release(chosen, releases.filter(name => model.is_valve(name))))
     }
 
     model.check_packs(admin, allowance: 70)
