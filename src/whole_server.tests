@@ -1,5 +1,7 @@
-// The proofs start from the tables and end at the manifest. This test covers both ends: that the
-// routes save what they're sent, and that the pack's route sends the manifest for that.
+// The proofs start from the tables and end at the manifest. These tests cover both ends: that the
+// routes save what they're sent, and that they send the packs and the outage for that. Each takes
+// generated actions on the running server and on a plain model. The first draws on every action,
+// and the other two on uploads and on releases, whose harder cases it seldom reaches.
 import json
 import server/attachments { fake_file }
 import server/scenarios { kill, power_loss, Reply, send_sigterm, set_disk_fault, start, TestClient }
@@ -340,7 +342,7 @@ fn Model.restart_on_full_disk(self, client: TestClient, stop: Stop, after_failed
   start([])
 }
 
-// Checks the server's list of assets against the model, and returns new tables that hold the same.
+// Checks the server's list of assets against the model, and returns new tables with the same rows.
 // Only the times come from the server.
 fn Model.checked_state(self, client: TestClient) -> State {
   expect client.get("/assets").int_at("assets.size") == @assets.size
@@ -414,6 +416,16 @@ const first_records: List<Action> = [
 // A second break shares a valve with the first. Runs without it can remove more of the network.
 const second_crew: List<Action> = [:report(:b), :shut(:oldest, [:a1, :a10]), :shut(:newest, [:a10])]
 
+// Runs a scene that begins with these actions. It's given the model after them, and the admin.
+fn with_model(opening: [Action], scene: fn(edit Model, TestClient)) {
+  with_server(() => {
+    admin = log_in("admin")
+    var model = Model {}
+    for action in opening { model.take_action(admin, action) }
+    scene(edit model, admin)
+  })
+}
+
 type Allowance = Int where 0 <= it <= 70
 
 test "the server's packs follow a plain model of its records" (
@@ -422,14 +434,8 @@ test "the server's packs follow a plain model of its records" (
   has_second_crew: Bool,
 ) with scenarios {
   set_time_limit(120s)
-  with_server(() => {
-    admin = log_in("admin")
-    var model = Model {}
-    for action in first_records { model.take_action(admin, action) }
-    if has_second_crew {
-      for action in second_crew { model.take_action(admin, action) }
-    }
-
+  opening = if has_second_crew { first_records + second_crew } else { first_records }
+  with_model(opening, (model, admin) => {
     for action in actions {
       model.take_action(admin, action)
       model.check_packs(admin, allowance)
@@ -445,10 +451,7 @@ type Uploads = List<Upload> where it.size <= 12
 
 test "files that are uploaded again follow the plain model" (uploads: Uploads) with scenarios {
   set_time_limit(120s)
-  with_server(() => {
-    admin = log_in("admin")
-    var model = Model {}
-    for action in first_records { model.take_action(admin, action) }
+  with_model(first_records, (model, admin) => {
     for Upload { sheet, damage, kind, names } in uploads {
       if damage is some(how) { model.take_action(admin, :damage(sheet, how)) }
       model.take_action(admin, :upload(sheet, kind, names))
@@ -466,10 +469,7 @@ type Turns = List<Turn> where it.size <= 12
 
 test "releases and their repeats follow the plain model" (turns: Turns) with scenarios {
   set_time_limit(120s)
-  with_server(() => {
-    admin = log_in("admin")
-    var model = Model {}
-    for action in first_records + second_crew { model.take_action(admin, action) }
+  with_model(first_records + second_crew, (model, admin) => {
     for Turn { chosen, shuts, repeats, releases } in turns {
       model.take_action(admin, :shut(chosen, shuts.filter(name => model.is_valve(name))))
       if repeats { model.take_action(admin, :repeat_last_release) }
