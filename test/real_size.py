@@ -1,6 +1,10 @@
 #!/usr/bin/env python3
 """Runs the built server at a city's size: its largest batch, its largest file, its worst packs
-and all the holds and breaks that it allows."""
+and all the holds and breaks that it allows. Part way through, it kills the server and restarts it,
+and it ends by stopping it with SIGTERM. It also races downloads against uploads of the same file.
+
+The checks share one store, so that the later ones run on a large one. Each takes what it needs of
+an earlier one's records as an argument, and `main` passes those along."""
 import concurrent.futures
 import hashlib
 import http.client
@@ -14,6 +18,7 @@ import urllib.request
 
 SIZE = int(os.environ.get("ASSETS", 200_000))
 BATCH = 5_000
+VALVES_AT_ONCE = 500
 MAX_HOLDS = 100_000
 MAX_BREAKS = 100_000
 MIB = 1 << 20
@@ -69,36 +74,41 @@ def pack_for(asset, allowance):
 
 
 def check_long_main():
-    """With no valves, the whole network is one section."""
+    """With no valves, a long main is one section. Returns its junctions in order, and the bytes
+    that its drawings take."""
+    junctions = [label("J", n) for n in range(SIZE + 1)]
     save_assets([
-        {"id": label("M", n), "kind": "main", "ends": [label("J", n), label("J", n + 1)]}
-        for n in range(SIZE)
+        {"id": label("M", n), "kind": "main", "ends": junctions[n:n + 2]} for n in range(SIZE)
     ])
+    drawing_bytes = 500 * 100
     for n in range(500):
         links = "".join(f"&asset={label('M', m)}" for m in range(n, n + 40))
         call("POST", f"/files?name={n}.pdf&kind=pipe_drawing{links}", b"%100d" % n)
 
-    pack = pack_for(label("M", 0), 49_999)
+    pack = pack_for(label("M", 0), drawing_bytes - 1)
     assert len(pack["section"]) == SIZE and len(pack["files"]) == 499
-    assert pack["loose_ends"] == [label("J", 0), label("J", SIZE)]
+    assert pack["loose_ends"] == [junctions[0], junctions[-1]]
     assert not pack["is_complete"] and [file["name"] for file in pack["omitted"]] == ["499.pdf"]
+    return junctions, drawing_bytes
 
 
-def check_many_valves():
-    """Every other valve leads to the long main, and each of the rest to a dead end of its own."""
-    count = SIZE // 10
+def check_many_valves(long_main, drawing_bytes):
+    """A spur has many valves. Every other one leads to a junction of the long main, whose drawings
+    are then fallback files, and each of the rest to a dead end of its own. Returns the spur."""
+    spur, count = "SPUR", SIZE // 10
     valves = [
-        {"id": f"V{n}", "kind": "valve", "ends": ["HUB", label("J", n) if n % 2 else f"END{n}"]}
+        {"id": f"V{n}", "kind": "valve", "ends": ["HUB", long_main[n] if n % 2 else f"END{n}"]}
         for n in range(count)
     ]
-    save_assets(valves + [{"id": "SPUR", "kind": "main", "ends": ["HUB", "TIP"]}])
-    pack = pack_for("SPUR", 50_000)
+    save_assets(valves + [{"id": spur, "kind": "main", "ends": ["HUB", "TIP"]}])
+    pack = pack_for(spur, drawing_bytes)
     assert len(pack["valves"]) == count and len(pack["fallbacks"]) == count // 2 + 1
     assert pack["valves_without_card"] == [valve["id"] for valve in pack["valves"]]
     assert pack["loose_ends"] == ["TIP"]
     loose_ends = {end for fallback in pack["fallbacks"] for end in fallback["loose_ends"]}
-    assert loose_ends == {label("J", 0), label("J", SIZE)} | {f"END{n}" for n in range(0, count, 2)}
-    assert pack["used_bytes"] == 50_000 and pack["omitted"] == []
+    assert loose_ends == {long_main[0], long_main[-1]} | {f"END{n}" for n in range(0, count, 2)}
+    assert pack["used_bytes"] == drawing_bytes and pack["omitted"] == []
+    return spur
 
 
 def scattered(prefix, number):
@@ -107,7 +117,8 @@ def scattered(prefix, number):
 
 
 def check_holds():
-    """A new street has a valve before each main, and its holds fill the quota."""
+    """A chain has a valve before each main, and its holds fill the quota, so there mustn't be any
+    yet. Returns the valves that it leaves held."""
     valves = [scattered("V", n) for n in range(MAX_HOLDS)]
     mains = [scattered("M", n) for n in range(MAX_HOLDS)]
     assets = [{"id": "TANK", "kind": "supply", "ends": [scattered("A", 0)]}]
@@ -121,8 +132,8 @@ def check_holds():
     pack = timed_get("a pack", f"{first}/pack?allowance=0", limit=2)
     assert pack["goes_dry"] == sorted(mains[1:]) and pack["fed_valves"] == [valves[0]]
 
-    for at in range(0, MAX_HOLDS, 500):
-        call("POST", f"{last}/shut", {"valves": valves[at:at + 500]})
+    for at in range(0, MAX_HOLDS, VALVES_AT_ONCE):
+        call("POST", f"{last}/shut", {"valves": valves[at:at + VALVES_AT_ONCE]})
     assert timed_get("an outage", "/outage", limit=2) == {"shut": sorted(valves), "dry": sorted(mains)}
     pack = timed_get("a pack", f"{last}/pack?allowance=0", limit=2)
     assert pack["reported"]["holds"] == sorted(valves) and pack["goes_dry"] == sorted(mains[:-1])
@@ -131,18 +142,22 @@ def check_holds():
     assert corrected == {**pack["reported"], "asset": mains[1], "note": "n" * 2_000}
 
     # A repeat adds no hold, so it works when the quota is full. One too many saves none.
-    call("POST", f"{last}/shut", {"valves": valves[:500]})
+    batch = valves[:VALVES_AT_ONCE]
+    call("POST", f"{last}/shut", {"valves": batch})
     assert json.load(call("POST", f"{last}/release", {"valves": valves[:1]}))["open"] == valves[:1]
     assert refusal("POST", f"{first}/shut", {"valves": valves[:2]}) == (409, "conflict")
     call("POST", f"{first}/shut", {"valves": valves[1:2]})
-    released = json.load(call("POST", f"{last}/release", {"valves": valves[:500]}))
-    instructions = {"open": sorted(valves[:1] + valves[2:500]), "leave_shut": valves[1:2]}
+    released = json.load(call("POST", f"{last}/release", {"valves": batch}))
+    instructions = {"open": sorted(valves[:1] + batch[2:]), "leave_shut": valves[1:2]}
     assert released == {**instructions, "not_held": valves[:1]}
 
     # This is the largest reply that a release can store for its repeat.
     for _ in range(2):
-        again = call("POST", f"{last}/release", {"valves": valves[:500]}, {"idempotency-key": "k"})
-        assert json.load(again) == {**instructions, "not_held": sorted(valves[:500])}
+        again = call("POST", f"{last}/release", {"valves": batch}, {"idempotency-key": "k"})
+        assert json.load(again) == {**instructions, "not_held": sorted(batch)}
+
+    # The last break has released one batch, and the first still holds one valve of that.
+    return valves[1:2] + valves[VALVES_AT_ONCE:]
 
 
 def all_breaks(cursor=""):
@@ -164,21 +179,22 @@ def report_many(asset, count):
             assert reply.read() and reply.status == 201, reply.status
 
 
-def check_full_quota_of_breaks():
-    """A correction isn't another break, so it works when a report doesn't."""
+def check_full_quota_of_breaks(asset):
+    """A correction isn't another break, so it works when a report doesn't. This corrects the
+    oldest break that an earlier check left open, and no check can report one after it."""
     earlier = all_breaks()
-    report_many("SPUR", MAX_BREAKS - len(earlier))
-    assert refusal("POST", "/breaks", {"asset": "SPUR"}) == (409, "conflict")
+    report_many(asset, MAX_BREAKS - len(earlier))
+    assert refusal("POST", "/breaks", {"asset": asset}) == (409, "conflict")
 
-    correction = {"asset": "SPUR", "note": "The quota is full"}
+    correction = {"asset": asset, "note": "The quota is full"}
     corrected = json.load(call("POST", f"/breaks/{earlier[0]['id']}/correct", correction))
     assert corrected == {**earlier[0], **correction}
     assert json.load(call("GET", "/breaks?limit=1"))["breaks"] == [corrected]
 
 
-def upload_largest_file():
+def upload_largest_file(asset):
     chunks = (bytes([n % 251]) * MIB for n in range(1024))
-    path = "/files?name=survey.tif&kind=site_photo&asset=SPUR"
+    path = f"/files?name=survey.tif&kind=site_photo&asset={asset}"
     return json.load(call("POST", path, chunks, {"content-length": str(1024 * MIB)}))["id"]
 
 
@@ -201,12 +217,12 @@ def count_stored_copies():
     return len(os.listdir(os.path.join(os.environ.get("DATA", "data"), "blobs")))
 
 
-def check_uploading_again(file_id):
+def check_uploading_again(file_id, asset):
     """One download is under way as the file is uploaded again, and another is resumed after it."""
     path, copies = f"/files/{file_id}/contents", count_stored_copies()
     with call("GET", path) as first:
         head, etag = first.read(MIB), first.headers["etag"]
-        assert upload_largest_file() == file_id
+        assert upload_largest_file(asset) == file_id
         deadline = time.monotonic() + 60
         while count_stored_copies() > copies:
             assert time.monotonic() < deadline, "the file takes space twice"
@@ -236,25 +252,32 @@ def check_downloads_during_uploads():
         list(pool.map(lambda request: repeat(*request), requests))
 
 
-server = start()
-try:
-    token = json.load(call("POST", "/login", {"name": "admin", "password": "a long password"}))["token"]
-    check_holds()
-    check_long_main()
-    check_many_valves()
-    file_id = upload_largest_file()
-
-    server.kill()
-    server.wait()
+def main():
+    global token
     server = start()
-    assert pack_for("SPUR", 1024 * MIB)["files"][0]["id"] == file_id
-    check_resumed_download(file_id)
-    check_uploading_again(file_id)
-    check_downloads_during_uploads()
-    assert len(timed_get("an outage", "/outage")["shut"]) == MAX_HOLDS - 499
-    check_full_quota_of_breaks()
+    try:
+        login = {"name": "admin", "password": "a long password"}
+        token = json.load(call("POST", "/login", login))["token"]
+        held = check_holds()
+        long_main, drawing_bytes = check_long_main()
+        spur = check_many_valves(long_main, drawing_bytes)
+        file_id = upload_largest_file(spur)
 
-    server.terminate()
-    assert server.wait(30) == 0
-finally:
-    server.kill()
+        # The session, the network, the file and the holds all have to outlast a kill.
+        server.kill()
+        server.wait()
+        server = start()
+        assert pack_for(spur, 1024 * MIB)["files"][0]["id"] == file_id
+        check_resumed_download(file_id)
+        check_uploading_again(file_id, spur)
+        check_downloads_during_uploads()
+        assert timed_get("an outage", "/outage")["shut"] == sorted(held)
+        check_full_quota_of_breaks(spur)
+
+        server.terminate()
+        assert server.wait(30) == 0
+    finally:
+        server.kill()
+
+
+main()
